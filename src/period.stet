@@ -1,0 +1,43 @@
+// Days, and runs of them.
+import time
+
+pub type Day = time.DayNumber
+
+// This is 9999-12-31, the last day of a period that hasn't ended.
+pub const end_of_time: Day = 2_932_896
+
+// Both ends are included.
+pub data Period { first: Day, last: Day } where first <= last
+
+pub fn Period.covers(self, day: Day) -> Bool { @first <= day <= @last }
+
+pub fn Period.overlap(self, other: Period) -> Period? {
+  claim every day: Day {
+    (result is some(both) and both.covers(day)) == (@covers(day) and other.covers(day))
+  }
+
+  first = max(@first, other.first)
+  last = min(@last, other.last)
+  if first <= last { Period { first, last } } else { none }
+}
+
+// Returns the last day before this period next begins or ends, looking on from `day`.
+pub fn Period.steady_until(self, day: Day) -> Day {
+  claim result >= day
+  claim every later: Day { if day <= later <= result { @covers(later) == @covers(day) } }
+
+  if day < @first { @first - 1 } else if day <= @last { @last } else { end_of_time }
+}
+
+pub fn day_text(day: Day) -> Text { "{time.Date.from_day_number(day)}" }
+
+pub fn Period.text(self) -> Text {
+  if @first == @last { return "on {day_text(@first)}" }
+  if @last == end_of_time { return "from {day_text(@first)} onward" }
+  "from {day_text(@first)} to {day_text(@last)}"
+}
+
+expect day_text(end_of_time) == "9999-12-31"
+expect Period { first: 0, last: 0 }.text() == "on 1970-01-01"
+expect Period { first: 0, last: 31 }.text() == "from 1970-01-01 to 1970-02-01"
+expect Period { first: 0, last: end_of_time }.text() == "from 1970-01-01 onward"

@@ -1,0 +1,54 @@
+// What the group office has recorded. Each `row` is the number that a spreadsheet shows beside the
+// record, so that a finding can point to it.
+import ./period { Day, Period }
+import ./scale { Scale }
+
+// These are far beyond any real company's, and keep every count of votes inside an i128.
+pub const max_shares = 1_000_000_000_000_000
+pub const max_votes_per_share = 1_000_000_000
+
+pub type Shares = Int where 0 <= it <= max_shares
+pub type VotesPerShare = Int where 0 <= it <= max_votes_per_share
+
+// A position in `Register.companies`.
+pub type CompanyId = Size
+
+pub data Register { companies: List<Company>, scale: Scale }
+
+// A company still exists on the day that it's `dissolved`. Its declarations never overlap.
+pub data Company {
+  code: Text,
+  name: Text,
+  row: Int,
+  dissolved: Day? = none,
+  classes: List<ShareClass> = [],
+  declarations: List<Declaration> = [],
+}
+
+// A class's issues never overlap. Its holdings add up, even if they have the same holder.
+pub data ShareClass { name: Text, issues: List<Issue> = [], holdings: List<Holding> = [] }
+
+pub data Issue { shares: Shares, votes_per_share: VotesPerShare, period: Period, row: Int }
+pub data Holding { holder: CompanyId, shares: Shares, period: Period, row: Int }
+
+// `status` is a position in the scale, or none for a company that's declared to have no status.
+pub data Declaration { status: Size?, period: Period, row: Int }
+
+pub fn Company.exists_on(self, day: Day) -> Bool { not (@dissolved is some(last) and last < day) }
+
+pub fn ShareClass.issue_on(self, day: Day) -> Issue? {
+  @issues.first_where(issue => issue.period.covers(day))
+}
+
+// A row of no shares is a closed account, and holds nothing.
+pub fn Holding.is_held_on(self, day: Day) -> Bool { @shares > 0 and @period.covers(day) }
+
+pub fn ShareClass.issued_on(self, day: Day) -> Shares { @issue_on(day)?.shares else 0 }
+
+pub fn ShareClass.allocated_on(self, day: Day) -> i128 {
+  @holdings.sum(holding => if holding.period.covers(day) { i128(holding.shares) } else { 0 })
+}
+
+pub fn ShareClass.is_overallocated_on(self, day: Day) -> Bool {
+  @allocated_on(day) > @issued_on(day)
+}
