@@ -1,0 +1,85 @@
+// Reads the register's CSV files a row at a time, and collects what's wrong with them.
+import csv
+import time
+import unicode
+import ./period { Day, Period, end_of_time }
+
+// Every column is required, even one whose cells may be blank. Otherwise a misspelled heading would
+// quietly leave every holding open, or every company alive.
+pub table Sheet | columns: Str {
+  companies     | "company name dissolved"
+  thresholds    | "status votes control"
+  classes       | "company class votes_per_share issued from to"
+  holdings      | "holder company class shares from to"
+  statuses      | "company status from to"
+}
+
+pub fn Sheet.file_name(self) -> Text { "{@name}.csv" }
+pub fn Sheet.place(self, row: Int) -> Text { "{@file_name()} row {row}" }
+
+pub data BadRow { message: Text }
+pub type Row { pub readonly number: Int, names: [Text], cells: [Text] }
+
+// Passes on each row that isn't blank, and returns a message for each thing that's wrong.
+pub fn Sheet.each_row(self, text: Str, handle: fn(Row) fails BadRow) -> List<Text> {
+  var complaints = List<Text>()
+  {
+    var reader = csv.named_reader(text, ',')
+    reader.rename_columns(name => unicode.trim(name).lower_ascii())
+    for column in @columns.words() {
+      if not reader.names.has(column) {
+        complaints.push("{@file_name()}: there is no column called \"{column}\"")
+      }
+    }
+
+    if not complaints.is_empty() { return complaints }
+    while reader.next() {
+      if reader.row.all(cell => unicode.trim(cell).is_empty()) { continue }
+      row = Row { number: reader.row_number, names: reader.names, cells: reader.row }
+      handle(row) catch e { complaints.push("{@place(row.number)}: {e.message}") }
+    }
+  } catch e {
+    complaints.push("{@file_name()} line {e.line}: {e.kind.message()}")
+  }
+
+  complaints
+}
+
+// Returns a cell that may be blank.
+pub fn Row.cell(self, column: Str) -> Str {
+  at = @names.find(column) else panic("the sheet lists every column that's read")
+  unicode.trim(@cells[at])
+}
+
+pub fn Row.text(self, column: Str) -> Str {
+  cell = @cell(column)
+  if cell.is_empty() { fail BadRow { message: "{column} is blank" } }
+  cell
+}
+
+pub fn Row.invalid(self, column: Str, expected: Str) -> BadRow {
+  BadRow { message: "{column} is \"{@cell(column)}\", but must be {expected}" }
+}
+
+pub fn Row.whole_number(self, column: Str, largest: Int) -> Int {
+  claim if succeeds { 0 <= result <= largest }
+
+  if @text(column).parse_digits(10) is some(number) and number <= largest { return number }
+  fail @invalid(column, "a whole number in plain digits, up to {largest.with_commas()}")
+}
+
+pub fn Row.day(self, column: Str) -> Day {
+  date = time.Date.read(@text(column)) else fail @invalid(column, "a date such as 2026-03-31")
+  date.day_number()
+}
+
+pub fn Row.optional_day(self, column: Str) -> Day? {
+  if @cell(column).is_empty() { none } else { @day(column) }
+}
+
+pub fn Row.period(self) -> Period {
+  first = @day("from")
+  last = @optional_day("to") else end_of_time
+  if last < first { fail @invalid("to", "on or after {@cell("from")}") }
+  Period { first, last }
+}

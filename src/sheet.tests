@@ -1,0 +1,41 @@
+fn period_complaints(text: Str) -> List<Text> {
+  Sheet.statuses.each_row(text, row => { _ = row.period() })
+}
+
+test "rows are read as a spreadsheet saves them, and numbered as it shows them" {
+  text =
+    "\u{feff}Name , Note,Company,dissolved\r\n\"Two\nlines, Ltd\",x, A ,\r\n\r\n,,,\r\nB Co,,B,\r\n"
+  var seen = List<Text>()
+  complaints = Sheet.companies.each_row(text, row => {
+    seen.push("{row.number} {row.text("company")} {row.text("name")}")
+  })
+
+  expect complaints.is_empty()
+  expect seen == ["2 A Two\nlines, Ltd", "5 B B Co"]
+}
+
+test "every bad row is named" {
+  text = "company,status,from,to\nA,x,2026-02-30,\nA,x,,\nA,x,2026-01-02,2026-01-02\nA,x,2026-01-02,2026-01-01"
+  expect period_complaints(text) == [
+    `statuses.csv row 2: from is "2026-02-30", but must be a date such as 2026-03-31`,
+    `statuses.csv row 3: from is blank`,
+    `statuses.csv row 5: to is "2026-01-01", but must be on or after 2026-01-02`,
+  ]
+}
+
+test "a missing column or a broken file is refused" {
+  expect period_complaints("company,status,from,until\n")
+    == [`statuses.csv: there is no column called "to"`]
+  expect period_complaints("").size == 4
+  expect period_complaints("company,status,from,to\n\"A,x,2026-01-01,\n")
+    == ["statuses.csv line 2: a quote isn't closed"]
+}
+
+test "a number is whole, unsigned and in range" {
+  cell = each("1.5", "-1", "+1", "1e3", "\"1,000\"", "1001", "99999999999999999999", "")
+  complaints = Sheet.companies.each_row("company,name,dissolved\nA,{cell},\nB,1000,\nC,0,", row => {
+    _ = row.whole_number("name", 1000)
+  })
+
+  expect complaints.size == 1 and complaints[0].starts_with("companies.csv row 2: name is ")
+}
