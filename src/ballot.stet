@@ -7,6 +7,7 @@ import ./threshold { Votes }
 pub data Stake { class: Size, holding: Holding, votes: Votes } where votes >= 0
 pub data ClassInIssue { class: Size, issue: Issue }
 
+// Classes without votes are left out.
 pub data Ballot {
   total: Votes = 0,
   stakes: List<Stake> = [],      // These are held by other companies.
@@ -70,6 +71,7 @@ fn Ballot.add_class(edit self, class: ShareClass, at: Size, issuer: CompanyId, d
     @stakes.all(stake => stake.holding.holder != issuer)
   }
 
+  if class.issue_on(day)?.votes_per_share == 0 { return }
   if class.is_overallocated_on(day) { @overallocated_classes.push(at) }
 
   // Shares of a class that isn't in issue carry no votes.

@@ -36,6 +36,10 @@ pub data Declaration { status: Size?, period: Period, row: Int }
 
 pub fn Company.exists_on(self, day: Day) -> Bool { not (@dissolved is some(last) and last < day) }
 
+pub fn Company.declaration_on(self, day: Day) -> Declaration? {
+  @declarations.first_where(declaration => declaration.period.covers(day))
+}
+
 pub fn ShareClass.issue_on(self, day: Day) -> Issue? {
   @issues.first_where(issue => issue.period.covers(day))
 }
