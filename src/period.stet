@@ -24,7 +24,9 @@ pub fn Period.overlap(self, other: Period) -> Period? {
 // Returns the last day before this period next begins or ends, looking on from `day`.
 pub fn Period.steady_until(self, day: Day) -> Day {
   claim result >= day
-  claim every later: Day { if day <= later <= result { @covers(later) == @covers(day) } }
+  claim every later: Day {
+    if day <= later <= result { @covers(later) == @covers(day) }
+  }
 
   if day < @first { @first - 1 } else if day <= @last { @last } else { end_of_time }
 }
