@@ -31,6 +31,20 @@ pub fn Period.steady_until(self, day: Day) -> Day {
   if day < @first { @first - 1 } else if day <= @last { @last } else { end_of_time }
 }
 
+pub data Dated<T> { period: Period, value: T }
+
+// Adds the next period to a history, joined to the one before if nothing changed between them.
+pub fn record<T: Equal + Copy>(edit history: List<Dated<T>>, period: Period, take value: T) {
+  if edit history.last() is some(latest)
+      and latest.period.last + 1 == period.first
+      and latest.value == value {
+    latest.period = Period { first: latest.period.first, last: period.last }
+    return
+  }
+
+  history.push(Dated { period, value })
+}
+
 pub fn day_text(day: Day) -> Text { "{time.Date.from_day_number(day)}" }
 
 pub fn Period.text(self) -> Text {
@@ -43,3 +57,12 @@ expect day_text(end_of_time) == "9999-12-31"
 expect Period { first: 0, last: 0 }.text() == "on 1970-01-01"
 expect Period { first: 0, last: 31 }.text() == "from 1970-01-01 to 1970-02-01"
 expect Period { first: 0, last: end_of_time }.text() == "from 1970-01-01 onward"
+
+test "a history joins equal values, but not across a gap" {
+  var history = List<Dated<Int>>()
+  for (day, value) in [(0, 7), (1, 7), (2, 8), (4, 8)] {
+    record(edit history, Period { first: day, last: day }, value)
+  }
+
+  expect history.map(run => (run.period.first, run.period.last)) == [(0, 1), (2, 2), (4, 4)]
+}

@@ -1,6 +1,6 @@
 // What the group office has recorded. Each `row` is the number that a spreadsheet shows beside the
 // record, so that a finding can point to it.
-import ./period { Day, Period }
+import ./period { Day, Period, end_of_time }
 import ./scale { Scale }
 
 // These are far beyond any real company's, and keep every count of votes inside an i128.
@@ -55,4 +55,16 @@ pub fn ShareClass.allocated_on(self, day: Day) -> i128 {
 
 pub fn ShareClass.is_overallocated_on(self, day: Day) -> Bool {
   @allocated_on(day) > @issued_on(day)
+}
+
+// Returns the last day before one of the class's rows next begins or ends.
+pub fn ShareClass.steady_until(self, day: Day) -> Day {
+  claim result >= day
+  claim every issue in @issues { result <= issue.period.steady_until(day) }
+  claim every holding in @holdings { result <= holding.period.steady_until(day) }
+
+  var last = end_of_time
+  for issue in @issues { last = min(last, issue.period.steady_until(day)) }
+  for holding in @holdings { last = min(last, holding.period.steady_until(day)) }
+  last
 }
