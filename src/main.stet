@@ -3,8 +3,11 @@ import cli
 import io
 import printf
 import time
+import ./check_report
+import ./findings { Findings }
 import ./group_report
 import ./load { Files, Refused, load }
+import ./period { Period, end_of_time, start_of_time }
 import ./register { CompanyId, Register }
 import ./sheet { Sheet }
 import ./survey { Survey }
@@ -12,8 +15,15 @@ import ./survey { Survey }
 // Checks a corporate group's share register. FOLDER holds companies.csv, thresholds.csv,
 // classes.csv, holdings.csv and statuses.csv.
 type Command =
+  | check(folder: cli.File, Days)  // report misclassified companies, excess shares and stale stakes
   | group(folder: cli.File, OneDay)  // list the controlled companies, and the holdings in each
   | explain(folder: cli.File, company: Text, OneDay)  // show why a company is controlled, or isn't
+
+data Days {
+  parent: Text,      // the company at the head of the group
+  from: time.Date?,  // the first day to check, as YYYY-MM-DD (default: the earliest)
+  to: time.Date?,    // the last day to check (default: no end)
+} where not (from is some(first) and to is some(last) and last < first), "--to is before --from"
 
 data OneDay {
   parent: Text,   // the company at the head of the group
@@ -21,10 +31,18 @@ data OneDay {
 }
 
 Command is cli.Cli
+
+Days is cli.Cli {
+  parent as "--parent COMPANY", from as "--from DATE", to as "--to DATE"
+}
+
 OneDay is cli.Cli { parent as "--parent COMPANY", on as "--on DATE" }
 
+const exit_findings: u8 = 1
 const exit_refused: u8 = 2
 const exit_output_lost: u8 = 3
+
+type Outcome { report: Text, exit_code: u8 = 0 }
 
 fn read_sheet(folder: Path, sheet: Sheet) -> Text {
   io.read_text("{folder}/{sheet.file_name()}") catch e {
@@ -51,22 +69,36 @@ fn survey_on(register: Register, options: OneDay) -> Survey {
   Survey(register, find_company(register, options.parent), options.on.day_number())
 }
 
-fn run(command: Command) -> Text {
+fn check(register: Register, options: Days) -> Outcome {
+  _ = find_company(register, options.parent)
+  window = Period {
+    first: options.from?.day_number() else start_of_time,
+    last: options.to?.day_number() else end_of_time,
+  }
+
+  findings = Findings(register, window)
+  exit_code: u8 = if findings.count() > 0 { exit_findings } else { 0 }
+  Outcome { report: check_report.write(register, findings), exit_code }
+}
+
+fn run(command: Command) -> Outcome {
   match command {
+    :check(folder, options) => check(read_register(folder.path()), options)
     :group(folder, options) => {
       register = read_register(folder.path())
-      group_report.list_group(survey_on(register, options))
+      Outcome { report: group_report.list_group(survey_on(register, options)) }
     }
     :explain(folder, company, options) => {
       register = read_register(folder.path())
-      group_report.explain(survey_on(register, options), find_company(register, company))
+      survey = survey_on(register, options)
+      Outcome { report: group_report.explain(survey, find_company(register, company)) }
     }
   }
 }
 
 fn main() -> u8 {
   command = cli.read<Command>("ownership") catch e { return cli.report(e) }
-  report = run(command) catch e {
+  outcome = run(command) catch e {
     for complaint in e.complaints {
       io.print_error("ownership: {printf.replace_control_chars(complaint)}")
     }
@@ -74,9 +106,9 @@ fn main() -> u8 {
     return exit_refused
   }
 
-  io.with_stdout(add => add(report)) catch e {
+  io.with_stdout(add => add(outcome.report)) catch e {
     return io.report(exit_output_lost, "ownership: the report is incomplete: {e}")
   }
 
-  0
+  outcome.exit_code
 }

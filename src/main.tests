@@ -18,8 +18,47 @@ fn with_example(scene: fn()) {
 
 fn prints(lines: Str) -> CommandResult { CommandResult { stdout: "{lines}\n" } }
 
+fn finds(lines: Str) -> CommandResult { CommandResult { exit_code: 1, stdout: "{lines}\n" } }
+
 fn refuses(message: Str) -> CommandResult {
   CommandResult { exit_code: 2, stderr: "ownership: {message}\n" }
+}
+
+test "check reports each finding with its dates and rows" with scenarios {
+  with_example(() => {
+    expect run_command("check r --parent MT") == finds("""
+      OVERALLOCATED: preferred shares of Harbour Foods (HF), from 2024-03-15 to 2024-03-31
+        6,000 shares held, 1,000 more than the 5,000 issued (classes.csv row 7), from 2024-03-15 to 2024-03-31
+          holdings.csv row 12: NP holds 5,000 preferred shares from 2020-01-01 onward
+          holdings.csv row 13: MT holds 1,000 preferred shares from 2024-03-15 onward
+
+      STALE: the stake of Old Fleet (OF) in Harbour Foods (HF), from 2023-07-01 onward
+        OF was dissolved on 2023-06-30 (companies.csv row 8)
+          holdings.csv row 11: OF holds 10 founder shares from 2020-01-01 onward
+
+      Checked 8 companies and 13 holdings: 2 findings (1 overallocated, 1 stale).
+      """)
+  })
+}
+
+test "check keeps to the days that it's given" with scenarios {
+  with_example(() => {
+    expect run_command("check r --parent MT --to 2019-12-31")
+      == prints("Checked 8 companies and 13 holdings: no findings.")
+    one_day = run_command("check r --parent MT --from 2024-03-31 --to 2024-03-31")
+    expect one_day.stdout.contains("preferred shares of Harbour Foods (HF), on 2024-03-31\n")
+    backward = run_command("check r --parent MT --from 2024-03-31 --to 2024-03-30")
+    expect backward.exit_code == 2 and backward.stderr.contains("--to is before --from")
+  })
+}
+
+test "a stake in a dissolved company is stale too" with scenarios {
+  with_example(() => {
+    write_file("r/holdings.csv", samples.example().holdings + "NP,OF,ordinary,1,2025-01-01,")
+    report = run_command("check r --parent MT").stdout
+    expect report.contains("Northern Pension Fund (NP) in Old Fleet (OF), from 2025-01-01 onward")
+    expect report.contains("1 share held, but classes.csv gives no issued total, from 2025-01-01")
+  })
 }
 
 test "group lists each controlled company after those that control it" with scenarios {

@@ -3,6 +3,9 @@ import time
 
 pub type Day = time.DayNumber
 
+// This is 0000-01-01.
+pub const start_of_time: Day = -719_528
+
 // This is 9999-12-31, the last day of a period that hasn't ended.
 pub const end_of_time: Day = 2_932_896
 
@@ -53,6 +56,7 @@ pub fn Period.text(self) -> Text {
   "from {day_text(@first)} to {day_text(@last)}"
 }
 
+expect day_text(start_of_time) == "0000-01-01"
 expect day_text(end_of_time) == "9999-12-31"
 expect Period { first: 0, last: 0 }.text() == "on 1970-01-01"
 expect Period { first: 0, last: 31 }.text() == "from 1970-01-01 to 1970-02-01"

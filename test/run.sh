@@ -20,6 +20,9 @@ expect_text() {
 
 cp -R "$(dirname "$0")/../example" example
 
+expect_exit 1 "$PROGRAM" check example --parent MT
+expect_text out 'OVERALLOCATED: preferred shares of Harbour Foods (HF)'
+
 expect_exit 0 "$PROGRAM" group example --parent MT --on 2024-01-01
 expect_text out 'Marlowe Trading (MT) controls 3 companies'
 
