@@ -1,13 +1,15 @@
 // Words the findings, each with its dates and rows.
 import ./findings { Findings }
+import ./misclassification { Misclassification }
 import ./overallocation { Overallocation, Totals }
-import ./page { Page, amount, dissolution }
+import ./page { Page, amount, dissolution, share_of_votes }
 import ./register { Holding, Register, ShareClass }
 import ./sheet { Sheet }
 import ./stale { StaleStake }
 
 pub fn write(register: Register, findings: Findings) -> Text {
   var page = Page(register)
+  for finding in findings.misclassified { add_misclassification(edit page, finding) }
   for finding in findings.overallocated { add_overallocation(edit page, finding) }
   for finding in findings.stale { add_stale_stake(edit page, finding) }
 
@@ -21,8 +23,43 @@ fn summary(register: Register, findings: Findings) -> Text {
   holdings = register.companies.sum(company => company.classes.sum(class => class.holdings.size))
   checked = "Checked {companies} and {amount(holdings, "holding")}"
   if findings.count() == 0 { return "{checked}: no findings." }
-  "{checked}: {amount(findings.count(), "finding")} "
-    + "({findings.overallocated.size} overallocated, {findings.stale.size} stale)."
+  "{checked}: {amount(findings.count(), "finding")} ({findings.misclassified.size} misclassified, "
+    + "{findings.overallocated.size} overallocated, {findings.stale.size} stale)."
+}
+
+fn add_misclassification(edit page: Page, finding: Misclassification) {
+  register = page.register
+  mismatch = finding.mismatch
+  page.line(0, "MISCLASSIFIED: {page.title(finding.company)}, {finding.period.text()}")
+  declared = if mismatch.declaration is some(declaration) {
+    "{page.status(declaration.status)}, in {Sheet.statuses.place(declaration.row)}"
+  } else {
+    "nothing in {Sheet.statuses.file_name()}"
+  }
+
+  page.line(1, "Declared: {declared}")
+  if mismatch.is_dissolved {
+    page.line(1, "Found: no status, since {dissolution(register.companies[finding.company])}")
+    page.line(0, "")
+    return
+  }
+
+  control = if mismatch.is_controlled { "controlled" } else { "not controlled" }
+  page.line(1, "Found: {page.status(mismatch.earned)}, {control}")
+  for count in finding.counts {
+    page.line(1, "The group holds {share_of_votes(count.value)} {count.period.text()}")
+    page.count_rows(2, count.value)
+  }
+
+  for link, counts in finding.chain {
+    for count in counts {
+      share = share_of_votes(count.value)
+      page.line(1, "{page.code(link)} is controlled through {share} {count.period.text()}")
+      page.count_rows(2, count.value)
+    }
+  }
+
+  page.line(0, "")
 }
 
 fn add_overallocation(edit page: Page, finding: Overallocation) {

@@ -70,13 +70,12 @@ fn survey_on(register: Register, options: OneDay) -> Survey {
 }
 
 fn check(register: Register, options: Days) -> Outcome {
-  _ = find_company(register, options.parent)
   window = Period {
     first: options.from?.day_number() else start_of_time,
     last: options.to?.day_number() else end_of_time,
   }
 
-  findings = Findings(register, window)
+  findings = Findings(register, find_company(register, options.parent), window)
   exit_code: u8 = if findings.count() > 0 { exit_findings } else { 0 }
   Outcome { report: check_report.write(register, findings), exit_code }
 }

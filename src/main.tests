@@ -27,6 +27,26 @@ fn refuses(message: Str) -> CommandResult {
 test "check reports each finding with its dates and rows" with scenarios {
   with_example(() => {
     expect run_command("check r --parent MT") == finds("""
+      MISCLASSIFIED: Kestrel Metals (KM), from 2022-04-01 onward
+        Declared: associate (at least 20%), in statuses.csv row 3
+        Found: subsidiary (more than 50%), controlled
+        The group holds 520 of 1,000 votes (52%) from 2022-04-01 onward
+          classes.csv row 3: 1,100 ordinary shares issued, 1 vote each
+          holdings.csv row 4: KM holds 100 ordinary shares in itself, left out of the total
+          holdings.csv row 3: MT holds 300 ordinary shares, 300 votes
+          holdings.csv row 5: MS holds 220 ordinary shares, 220 votes
+        MS is controlled through 1,000 of 1,000 votes (100%) from 2022-04-01 onward
+          classes.csv row 2: 1,000 ordinary shares issued, 1 vote each
+          holdings.csv row 2: MT holds 1,000 ordinary shares, 1,000 votes
+
+      MISCLASSIFIED: Alder Logistics (AL), from 2020-01-01 onward
+        Declared: subsidiary (more than 50%), in statuses.csv row 4
+        Found: associate (at least 20%), not controlled
+        The group holds 40 of 100 votes (40%) from 2020-01-01 onward
+          classes.csv row 4: 100 ordinary shares issued, 1 vote each
+          holdings.csv row 6: MT holds 40 ordinary shares, 40 votes
+          holdings.csv row 7: BW holds 60 ordinary shares, not counted: BW is outside the group
+
       OVERALLOCATED: preferred shares of Harbour Foods (HF), from 2024-03-15 to 2024-03-31
         6,000 shares held, 1,000 more than the 5,000 issued (classes.csv row 7), from 2024-03-15 to 2024-03-31
           holdings.csv row 12: NP holds 5,000 preferred shares from 2020-01-01 onward
@@ -36,7 +56,7 @@ test "check reports each finding with its dates and rows" with scenarios {
         OF was dissolved on 2023-06-30 (companies.csv row 8)
           holdings.csv row 11: OF holds 10 founder shares from 2020-01-01 onward
 
-      Checked 8 companies and 13 holdings: 2 findings (1 overallocated, 1 stale).
+      Checked 8 companies and 13 holdings: 4 findings (2 misclassified, 1 overallocated, 1 stale).
       """)
   })
 }
@@ -58,6 +78,23 @@ test "a stake in a dissolved company is stale too" with scenarios {
     report = run_command("check r --parent MT").stdout
     expect report.contains("Northern Pension Fund (NP) in Old Fleet (OF), from 2025-01-01 onward")
     expect report.contains("1 share held, but classes.csv gives no issued total, from 2025-01-01")
+  })
+}
+
+test "a status can be missing, or outlast its company" with scenarios {
+  with_example(() => {
+    write_file("r/statuses.csv", "company,status,from,to\nOF,wholly owned,2020-01-01,")
+    report = run_command("check r --parent MT").stdout
+    expect report.starts_with("""
+      MISCLASSIFIED: Marlowe Shipping (MS), from 2020-01-01 onward
+        Declared: nothing in statuses.csv
+        Found: wholly owned (at least 100%), controlled
+      """)
+    expect report.contains("""
+      MISCLASSIFIED: Old Fleet (OF), from 2023-07-01 onward
+        Declared: wholly owned (at least 100%), in statuses.csv row 2
+        Found: no status, since OF was dissolved on 2023-06-30 (companies.csv row 8)
+      """)
   })
 }
 

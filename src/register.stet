@@ -68,3 +68,14 @@ pub fn ShareClass.steady_until(self, day: Day) -> Day {
   for holding in @holdings { last = min(last, holding.period.steady_until(day)) }
   last
 }
+
+// Returns the last day before anything that's recorded about the company next changes.
+pub fn Company.steady_until(self, day: Day) -> Day {
+  claim result >= day
+
+  var last = end_of_time
+  if @dissolved is some(dissolved) and day <= dissolved { last = dissolved }
+  for class in @classes { last = min(last, class.steady_until(day)) }
+  for declaration in @declarations { last = min(last, declaration.period.steady_until(day)) }
+  last
+}

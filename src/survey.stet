@@ -1,4 +1,4 @@
-// The group as it stands on one day.
+// The group as it stands on one day, which can be moved forward from change to change.
 import ./ballot { Ballot }
 import ./control { Group }
 import ./period { Day }
@@ -10,12 +10,33 @@ pub type Survey {
   pub readonly day: Day,
   pub readonly ballots: List<Ballot>,
   pub readonly group: Group,
+  last_steady_days: List<Day>,  // Each company's ballot is good through its day here.
 }
 
 pub fn Survey.new(register: Register, parent: CompanyId, day: Day) -> Survey {
   ballots = List.filled_by(register.companies.size, id => Ballot(register.companies[id], id, day))
   group = grow_group(register, parent, day, ballots)
-  Survey { register, parent, day, ballots, group }
+  last_steady_days = register.companies.map(company => company.steady_until(day))
+  Survey { register, parent, day, ballots, group, last_steady_days }
+}
+
+// Returns the last day on which everything in the register still stands as it does now.
+pub fn Survey.steady_until(self) -> Day {
+  @last_steady_days.min() else panic("a register has at least its parent")
+}
+
+pub fn Survey.advance_to(edit self, day: Day) {
+  require day >= @day
+
+  register = @register
+  for id, company in register.companies {
+    if @last_steady_days[id] >= day { continue }
+    @ballots[id] = Ballot(company, id, day)
+    @last_steady_days[id] = company.steady_until(day)
+  }
+
+  @day = day
+  @group = grow_group(register, @parent, day, @ballots)
 }
 
 // Any other dissolved company stays outside because it has no votes to be controlled by.
