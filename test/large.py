@@ -1,0 +1,80 @@
+#!/usr/bin/env python3
+"""Runs the built program, $PROGRAM, on registers as large as a trading house's, and larger."""
+import datetime
+import os
+import random
+import subprocess
+import sys
+import time
+
+START = datetime.date(2000, 1, 1)
+DAYS = 9000
+
+
+def date(day):
+    return (START + datetime.timedelta(day)).isoformat()
+
+
+def write_register(folder, count, holdings, statuses):
+    """Company C0 is the parent, X is an outsider, and each company has issued 1,000 shares."""
+    sheets = {
+        "companies": ["company,name,dissolved", "X,,"] + [f"C{i},," for i in range(count)],
+        "thresholds": ["status,votes,control", "subsidiary,more than 50%,yes"],
+        "classes": ["company,class,votes_per_share,issued,from,to"]
+        + [f"C{i},A,1,1000,{date(0)}," for i in range(count)],
+        "holdings": ["holder,company,class,shares,from,to"] + holdings,
+        "statuses": ["company,status,from,to"] + [f"C{i},subsidiary,{date(0)}," for i in statuses],
+    }
+    os.makedirs(folder, exist_ok=True)
+    for name, rows in sheets.items():
+        with open(f"{folder}/{name}.csv", "w") as file:
+            file.write("\n".join(rows) + "\n")
+
+
+def traded_stake(rng, holder, company, low, high, trades):
+    """The rows of a stake whose size changes on random days."""
+    starts = [0] + sorted(rng.sample(range(1, DAYS), trades))
+    ends = [date(day - 1) for day in starts[1:]] + [""]
+    return [
+        f"{holder},C{company},A,{rng.randint(low, high)},{date(start)},{end}"
+        for start, end in zip(starts, ends)
+    ]
+
+
+def web(count):
+    """Two earlier companies control each company between them, and any company holds a little."""
+    rng = random.Random(1)
+    rows = []
+    for i in range(1, count):
+        for _ in range(2):
+            rows += traded_stake(rng, f"C{rng.randrange(i)}", i, 260, 400, 5)
+        rows += traded_stake(rng, f"C{rng.randrange(count)}", i, 1, 100, 3)
+        rows += traded_stake(rng, "X", i, 1, 100, 3)
+    return rows
+
+
+def run(arguments, exit_code, expected):
+    started = time.monotonic()
+    done = subprocess.run(
+        [os.environ["PROGRAM"], *arguments.split(), "--parent", "C0"], capture_output=True
+    )
+    print(f"{arguments}: {time.monotonic() - started:.1f} s, {len(done.stdout):,} bytes")
+    if done.returncode != exit_code or expected.encode() not in done.stdout:
+        sys.exit(f"expected {expected!r}, got {done.returncode}: {done.stdout[-300:]} {done.stderr}")
+
+
+# 1,000 companies and 20,000 holdings, with a change on most days of 25 years.
+write_register("sound", 1000, web(1000), range(1, 1000))
+run("check sound", 0, "Checked 1,001 companies and 19,980 holdings: no findings.")
+run("group sound --on 2020-01-01", 0, "controls 999 companies")
+
+# The same, with one company in fifty undeclared for the whole time.
+write_register("undeclared", 1000, web(1000), [i for i in range(1, 1000) if i % 50])
+run("check undeclared", 1, "19 findings (19 misclassified, 0 overallocated, 0 stale)")
+
+# A single chain, 1,000 deep, that runs against the order of the rows.
+rng = random.Random(2)
+chain = [row for i in range(1, 1000) for row in traded_stake(rng, f"C{(i + 1) % 1000}", i, 501, 999, 2)]
+write_register("chain", 1000, chain, range(2, 1000))
+run("check chain", 1, "1 finding (1 misclassified, 0 overallocated, 0 stale)")
+run("explain chain C1 --on 2020-01-01", 0, "C999 is controlled through")
