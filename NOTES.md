@@ -23,3 +23,29 @@ The spec is a brief, so these were decided without the owner.
 5. Every misclassified company, overallocated class and stale stake is reported, with exactly the
    days on which it's wrong, even if that's one day. Nothing else is reported.
 6. A register with a row that can't be understood is refused. It's never checked without that row.
+
+## Other rules
+- A company with no declared status on a day is taken to be declared `none`. The parent's own status
+  isn't checked.
+- After its dissolution a company has no status, is outside the group, and casts no votes. Shares
+  that are still in its name stay in their company's total, and count toward overallocation.
+- Once the parent is dissolved, nothing is controlled.
+- A company with no votes outstanding has no status and isn't controlled.
+- Shares that are held while their class has no issued total are overallocated, and carry no votes.
+- Issued shares that nobody is recorded as holding aren't a finding, and stay in the total.
+- A holding of 0 shares is accepted and ignored.
+- The threshold alone decides control. If the office sets it at 40%, it doesn't matter that an
+  outsider holds the other 60%.
+- A count lists a holder from outside the group only if it has a declared status or is dissolved.
+  Classes without votes are left out of counts.
+- One finding covers an unbroken run of days. A misclassification starts anew when the declaring row
+  or the status found changes, or the company is dissolved. `--from` and `--to` cut a finding's days.
+- Percentages are only for reading. They're rounded down to two places, and then say "just over".
+- Row numbers are a spreadsheet's, so the heading is row 1. Blank rows are skipped.
+- Codes, classes and statuses must match exactly, in case too. Spaces around a cell are dropped.
+- A register is refused if it names an unlisted company, class or status, lists a company or a status
+  twice, or gives two issued totals for a class, or two statuses for a company, on the same day.
+- Thresholds are refused if two are equal, none means control, one that doesn't mean control is above
+  one that does, or one is "at least 0%" or can't be met.
+- To keep the arithmetic exact, a row may have up to 10^15 shares, and a share up to 10^9 votes. A
+  percentage has up to four decimal places, and a fraction's terms go up to 1,000,000.
