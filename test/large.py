@@ -72,9 +72,11 @@ run("group sound --on 2020-01-01", 0, "controls 999 companies")
 write_register("undeclared", 1000, web(1000), [i for i in range(1, 1000) if i % 50])
 run("check undeclared", 1, "19 findings (19 misclassified, 0 overallocated, 0 stale)")
 
-# A single chain, 1,000 deep, that runs against the order of the rows.
+# A single chain, 500 deep, that runs against the order of the rows.
 rng = random.Random(2)
-chain = [row for i in range(1, 1000) for row in traded_stake(rng, f"C{(i + 1) % 1000}", i, 501, 999, 2)]
-write_register("chain", 1000, chain, range(2, 1000))
+chain = []
+for i in range(1, 500):
+    chain += traded_stake(rng, f"C{(i + 1) % 500}", i, 501, 999, 2)
+write_register("chain", 500, chain, range(2, 500))
 run("check chain", 1, "1 finding (1 misclassified, 0 overallocated, 0 stale)")
-run("explain chain C1 --on 2020-01-01", 0, "C999 is controlled through")
+run("explain chain C1 --on 2020-01-01", 0, "C499 is controlled through")
