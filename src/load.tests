@@ -68,3 +68,52 @@ test "thresholds have to make sense, alone and together" {
     complaints: [`thresholds.csv: no status has "yes" under control`],
   }
 }
+
+// Returns a row that could be added to the example.
+table sound_row(sheet: Sheet) -> Str {
+  :companies  => "X,Extra,2030-01-01"
+  :thresholds => "investment,at least 5%,no"
+  :classes    => "NP,ordinary,1,100,2020-01-01,2030-01-01"
+  :holdings   => "NP,MS,ordinary,1,2020-01-01,2030-01-01"
+  :statuses   => "NP,associate,2020-01-01,2030-01-01"
+}
+
+// Returns cells that can't be understood in this column.
+fn bad_cells(sheet: Sheet, column: Str) -> List<Text> {
+  not_dates: List<Text> = ["n/a", "open", "-", "2030", "2030-02-30", "31/12/2030", "2030-01-01x"]
+  match (sheet, column) {
+    (:companies, "name") => []
+    (:companies, "company") | (:thresholds, "status") | (:classes, "class") => [""]
+    (_, "to") | (_, "dissolved") => not_dates
+    (_, "from") => not_dates + [""]
+    (_, "shares") | (_, "issued") => ["", "n/a", "-1", "1.5", "1 000", "1000000000000001"]
+    (_, "votes_per_share") => ["", "n/a", "-1", "0.1", "1000000001"]
+    else => ["", "n/a"]
+  }
+}
+
+test "a cell that can't be understood refuses the register, whichever column it's in" {
+  sheet = each(Sheet.all)
+  expect complaints(sheet, sound_row(sheet)).is_empty()
+  for at, column in sheet.columns.words().list() {
+    for cell in bad_cells(sheet, column) {
+      var cells: List<Text> = sound_row(sheet).split(',').map(sound => "{sound}")
+      cells[at] = cell
+      said = complaints(sheet, cells.join(","))
+      expect said.size == 1
+      expect said[0].starts_with("{sheet.file_name()} row ") and said[0].contains(": {column} is ")
+    }
+  }
+}
+
+test "a row with a cell too many or too few refuses the register" {
+  sheet = each(Sheet.all)
+  row = each("{sound_row(sheet)},1", "{sound_row(sheet).cut_last(',').0}")
+  said = complaints(sheet, row)
+  expect said.size == 1 and said[0].starts_with("{sheet.file_name()} line ")
+}
+
+test "the largest numbers are accepted" {
+  expect complaints(:classes, "NP,ordinary,1000000000,1000000000000000,2020-01-01,").is_empty()
+  expect complaints(:holdings, "NP,MS,ordinary,1000000000000000,2020-01-01,").is_empty()
+}

@@ -74,10 +74,22 @@ pub fn Row.day(self, column: Str) -> Day {
 }
 
 pub fn Row.optional_day(self, column: Str) -> Day? {
+  claim if succeeds { (result is none) == @cell(column).is_empty() }
+
   if @cell(column).is_empty() { none } else { @day(column) }
 }
 
 pub fn Row.period(self) -> Period {
+  // A period has the dates in its cells. Only a blank `to` leaves it open.
+  claim if succeeds {
+    time.Date.read(@cell("from"))?.day_number() == result.first
+      and if @cell("to").is_empty() {
+        result.last == end_of_time
+      } else {
+        time.Date.read(@cell("to"))?.day_number() == result.last
+      }
+  }
+
   first = @day("from")
   last = @optional_day("to") else end_of_time
   if last < first { fail @invalid("to", "on or after {@cell("from")}") }

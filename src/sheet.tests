@@ -31,6 +31,12 @@ test "a missing column or a broken file is refused" {
     == ["statuses.csv line 2: a quote isn't closed"]
 }
 
+test "a column that's given twice is refused, even if it's spelled another way" {
+  heading = each("to", "To", " to ")
+  complaints = period_complaints("company,status,from,to,{heading}\nA,x,2026-01-01,,2026-01-02")
+  expect complaints.size == 1 and complaints[0].starts_with("statuses.csv line 1: ")
+}
+
 test "a number is whole, unsigned and in range" {
   cell = each("1.5", "-1", "+1", "1e3", "\"1,000\"", "1001", "99999999999999999999", "")
   complaints = Sheet.companies.each_row("company,name,dissolved\nA,{cell},\nB,1000,\nC,0,", row => {
