@@ -72,6 +72,38 @@ test "check keeps to the days that it's given" with scenarios {
   })
 }
 
+test "any one kind of finding is enough for exit code 1" with scenarios {
+  with_example(() => {
+    // KM is left undeclared for one day, and MS is overallocated on another.
+    statuses = samples.example().statuses.replace("AL,subsidiary", "AL,associate")
+    write_file(
+      "r/statuses.csv",
+      statuses.replace(
+        "KM,associate,2020-01-01,",
+        """
+          KM,associate,2020-01-01,2022-03-31
+          KM,subsidiary,2022-04-02,
+          """,
+      ),
+    )
+    write_file(
+      "r/holdings.csv",
+      samples.example().holdings + "NP,MS,ordinary,1,2021-01-01,2021-01-01",
+    )
+
+    (day, exit_code, summary) = each(
+      ("2020-01-01", u8(0), "no findings"),
+      ("2021-01-01", u8(1), "1 finding (0 misclassified, 1 overallocated, 0 stale)"),
+      ("2022-04-01", u8(1), "1 finding (1 misclassified, 0 overallocated, 0 stale)"),
+      ("2023-07-01", u8(1), "1 finding (0 misclassified, 0 overallocated, 1 stale)"),
+    )
+
+    checked = run_command("check r --parent MT --from {day} --to {day}")
+    expect checked.exit_code == exit_code
+    expect checked.stdout.ends_with("Checked 8 companies and 14 holdings: {summary}.\n")
+  })
+}
+
 test "a stake in a dissolved company is stale too" with scenarios {
   with_example(() => {
     write_file("r/holdings.csv", samples.example().holdings + "NP,OF,ordinary,1,2025-01-01,")
@@ -124,6 +156,105 @@ test "group lists each controlled company after those that control it" with scen
     expect run_command("group r --parent OF --on 2023-07-01") == prints("""
       On 2023-07-01, Old Fleet (OF) controls 0 companies.
       OF was dissolved on 2023-06-30 (companies.csv row 8).
+      """)
+  })
+}
+
+// C controls B, which controls A. The parent comes last, and A holds a little of C.
+fn write_backward_chain(statuses: Str) {
+  write_file("r/companies.csv", "company,name,dissolved\nA,,\nB,,\nC,,\nP,,")
+  write_file(
+    "r/classes.csv",
+    """
+      company,class,votes_per_share,issued,from,to
+      A,common,1,100,2020-01-01,
+      B,common,1,100,2020-01-01,
+      C,common,1,100,2020-01-01,
+      """,
+  )
+  write_file(
+    "r/holdings.csv",
+    """
+      holder,company,class,shares,from,to
+      B,A,common,60,2020-01-01,2020-12-31
+      B,A,common,70,2021-01-01,
+      C,B,common,100,2020-01-01,
+      P,C,common,80,2020-01-01,2021-06-30
+      P,C,common,90,2021-07-01,
+      A,C,common,10,2020-01-01,
+      """,
+  )
+  write_file("r/statuses.csv", "company,status,from,to\n{statuses}")
+}
+
+test "group follows control and not the rows, and marks a stake in a controller" with scenarios {
+  with_example(() => {
+    write_backward_chain(statuses: "")
+    expect run_command("group r --parent P --on 2022-01-01") == prints("""
+      On 2022-01-01, P controls 3 companies.
+
+      C: wholly owned (at least 100%)
+        The group holds 100 of 100 votes (100%)
+          classes.csv row 4: 100 common shares issued, 1 vote each
+          holdings.csv row 6: P holds 90 common shares, 90 votes
+          holdings.csv row 7: A holds 10 common shares, 10 votes, though control doesn't rest on them
+
+      B: wholly owned (at least 100%)
+        The group holds 100 of 100 votes (100%)
+          classes.csv row 3: 100 common shares issued, 1 vote each
+          holdings.csv row 4: C holds 100 common shares, 100 votes
+
+      A: subsidiary (more than 50%)
+        The group holds 70 of 100 votes (70%)
+          classes.csv row 2: 100 common shares issued, 1 vote each
+          holdings.csv row 3: B holds 70 common shares, 70 votes
+      """)
+  })
+}
+
+test "each finding has its own row, all of its counts and its whole chain" with scenarios {
+  with_example(() => {
+    write_backward_chain(statuses: """
+      A,associate,2020-01-01,2021-12-31
+      A,associate,2022-01-01,
+      B,wholly owned,2020-01-01,
+      C,subsidiary,2020-01-01,2021-06-30
+      C,wholly owned,2021-07-01,
+      """)
+    expect run_command("check r --parent P") == finds("""
+      MISCLASSIFIED: A, from 2020-01-01 to 2021-12-31
+        Declared: associate (at least 20%), in statuses.csv row 2
+        Found: subsidiary (more than 50%), controlled
+        The group holds 60 of 100 votes (60%) from 2020-01-01 to 2020-12-31
+          classes.csv row 2: 100 common shares issued, 1 vote each
+          holdings.csv row 2: B holds 60 common shares, 60 votes
+        The group holds 70 of 100 votes (70%) from 2021-01-01 to 2021-12-31
+          classes.csv row 2: 100 common shares issued, 1 vote each
+          holdings.csv row 3: B holds 70 common shares, 70 votes
+        B is controlled through 100 of 100 votes (100%) from 2020-01-01 to 2021-12-31
+          classes.csv row 3: 100 common shares issued, 1 vote each
+          holdings.csv row 4: C holds 100 common shares, 100 votes
+        C is controlled through 80 of 100 votes (80%) from 2020-01-01 to 2021-06-30
+          classes.csv row 4: 100 common shares issued, 1 vote each
+          holdings.csv row 5: P holds 80 common shares, 80 votes
+        C is controlled through 90 of 100 votes (90%) from 2021-07-01 to 2021-12-31
+          classes.csv row 4: 100 common shares issued, 1 vote each
+          holdings.csv row 6: P holds 90 common shares, 90 votes
+
+      MISCLASSIFIED: A, from 2022-01-01 onward
+        Declared: associate (at least 20%), in statuses.csv row 3
+        Found: subsidiary (more than 50%), controlled
+        The group holds 70 of 100 votes (70%) from 2022-01-01 onward
+          classes.csv row 2: 100 common shares issued, 1 vote each
+          holdings.csv row 3: B holds 70 common shares, 70 votes
+        B is controlled through 100 of 100 votes (100%) from 2022-01-01 onward
+          classes.csv row 3: 100 common shares issued, 1 vote each
+          holdings.csv row 4: C holds 100 common shares, 100 votes
+        C is controlled through 90 of 100 votes (90%) from 2022-01-01 onward
+          classes.csv row 4: 100 common shares issued, 1 vote each
+          holdings.csv row 6: P holds 90 common shares, 90 votes
+
+      Checked 4 companies and 6 holdings: 2 findings (2 misclassified, 0 overallocated, 0 stale).
       """)
   })
 }
