@@ -1,16 +1,13 @@
-// Compares the findings with the model's, one day at a time, starting from the text of the files.
+// Compares the findings with the model's, by day and by run, starting from the text of the files.
 import ./check_report
 import ./evidence { Count }
 import ./load { load }
-import ./model { World, class_count, company_count, is_in, last_day }
+import ./model { World, class_count, company_count, first_row, is_in, last_day }
 import ./period { Dated, end_of_time, start_of_time }
 import ./samples
 import ./sheet { Sheet }
 
 const all_days = Period { first: start_of_time, last: end_of_time }
-
-// Rows are numbered from 2, after the heading.
-const first_row = 2
 
 fn modeled(world: World, day: Int) -> List<Text> {
   var lines = List<Text>()
@@ -94,6 +91,89 @@ test "the findings are exactly the model's, on every day" (seed: u64, is_narrowe
   }
 
   expect reported(register, findings, end_of_time) == reported(register, findings, last_day)
+}
+
+// Returns what's wrong on a day, in words that stay the same for as long as one finding should
+// last.
+fn modeled_subjects(world: World, day: Int) -> List<Text> {
+  var subjects = List<Text>()
+  group = world.group(day)
+  for company in 0..company_count {
+    status = world.status(group, company, day)
+    is_gone = world.is_gone(company, day)
+    if company != 0 and world.declared(company, day) != status {
+      row = world.declaring_row(company, day) else 0
+      subjects.push("{company} is {status}, against row {row}, dissolved: {is_gone}")
+    }
+
+    for class in 0..class_count {
+      if world.excess(company, class, day) > 0 { subjects.push("{company} class {class}") }
+    }
+
+    for at, row in world.holdings {
+      is_party = company == row.holder or company == row.company
+      if is_party and is_gone and row.shares > 0 and row.days.has(day) {
+        subjects.push("row {at + first_row} outlasts {company}")
+      }
+    }
+  }
+
+  subjects
+}
+
+// Returns each subject with the first and last days of each of its unbroken runs.
+fn modeled_runs(world: World, first: Int, last: Int) -> List<(Text, Int, Int)> {
+  var runs = List<(Text, Int, Int)>()
+  for day in first..=last {
+    for subject in modeled_subjects(world, day) {
+      if edit runs.first_where(listed => listed.0 == subject and listed.2 == day - 1) is some(run) {
+        run.2 = day
+      } else {
+        runs.push((subject, day, day))
+      }
+    }
+  }
+
+  runs.sorted()
+}
+
+fn reported_run(take subject: Text, period: Period) -> (Text, Int, Int) {
+  (subject, period.first, if period.last == end_of_time { last_day } else { period.last })
+}
+
+fn reported_runs(register: Register, findings: Findings) -> List<(Text, Int, Int)> {
+  misclassified = findings.misclassified.map(finding => {
+    status = status_name(register, finding.mismatch.earned)
+    row = finding.mismatch.declaration?.row else 0
+    is_gone = finding.mismatch.is_dissolved
+    subject = "{finding.company} is {status}, against row {row}, dissolved: {is_gone}"
+    reported_run(subject, finding.period)
+  })
+
+  overallocated = findings.overallocated.map(finding => {
+    reported_run("{finding.company} class {finding.class}", finding.period)
+  })
+
+  stale = findings.stale.map(finding => {
+    reported_run("row {finding.holding.row} outlasts {finding.dissolved}", finding.period)
+  })
+
+  (misclassified + overallocated + stale).sorted()
+}
+
+// Some of what matters is rare, such as a new row that declares the same wrong status. So
+// this always tries the same registers, however few inputs a quick run would generate.
+test "each finding begins and ends where the model's does, and cites the row for those days" {
+  for seed in 0..100 {
+    world = World.random(u64(seed))
+    register = load(world.files())
+    expect reported_runs(register, Findings(register, 0, all_days))
+      == modeled_runs(world, 0, last_day)
+
+    window = Period { first: seed % 4, last: 3 + seed % 5 }
+    expect reported_runs(register, Findings(register, 0, window))
+      == modeled_runs(world, window.first, window.last)
+  }
 }
 
 fn counted_rows(count: Count) -> List<Int> {

@@ -9,6 +9,9 @@ pub const class_count = 2
 // "onward".
 pub const last_day = 9
 
+// Rows are numbered from 2, after the heading.
+pub const first_row = 2
+
 pub data Days { first: Int, last: Int }
 pub data IssueRow { company: Int, class: Int, votes_each: Int, issued: Int, days: Days }
 pub data HoldingRow { holder: Int, company: Int, class: Int, shares: Int, days: Days }
@@ -189,4 +192,8 @@ pub fn World.status(self, group: Int, company: Int, day: Int) -> Text {
 
 pub fn World.declared(self, company: Int, day: Int) -> Text {
   @statuses.first_where(row => row.company == company and row.days.has(day))?.status else "none"
+}
+
+pub fn World.declaring_row(self, company: Int, day: Int) -> Int? {
+  first_row + try @statuses.find_where(row => row.company == company and row.days.has(day))
 }
