@@ -80,7 +80,7 @@ pub fn World.random(seed: u64) -> World {
   world
 }
 
-fn date(day: Int?) -> Text {
+pub fn date(day: Int?) -> Text {
   if day is some(n) and n < last_day { "1970-01-0{n + 1}" } else { "" }
 }
 
@@ -112,7 +112,7 @@ pub fn World.is_gone(self, company: Int, day: Int) -> Bool {
   @dissolved[company] is some(last) and day > last
 }
 
-fn World.issue(self, company: Int, class: Int, day: Int) -> IssueRow? {
+pub fn World.issue(self, company: Int, class: Int, day: Int) -> IssueRow? {
   @issues.first_where(row => row.company == company and row.class == class and row.days.has(day))
 }
 
@@ -196,4 +196,21 @@ pub fn World.declared(self, company: Int, day: Int) -> Text {
 
 pub fn World.declaring_row(self, company: Int, day: Int) -> Int? {
   first_row + try @statuses.find_where(row => row.company == company and row.days.has(day))
+}
+
+// Returns how many steps of control a company is from the parent, or none if it's outside the
+// group.
+pub fn World.distance(self, company: Int, day: Int) -> Int? {
+  var set = 1
+  for steps in 0..company_count {
+    if is_in(set, company) { return steps }
+    inside = set
+    for other in 0..company_count {
+      if @is_enough(@pooled(inside, other, day), @total_votes(other, day)) {
+        set = set | (1 << other)
+      }
+    }
+  }
+
+  none
 }
