@@ -212,6 +212,26 @@ test "group follows control and not the rows, and marks a stake in a controller"
   })
 }
 
+test "explain follows a chain to the parent, nearest first" with scenarios {
+  with_example(() => {
+    write_backward_chain(statuses: "")
+    expect run_command("explain r A --parent P --on 2020-01-01") == prints("""
+      On 2020-01-01, A is controlled by P.
+
+      A: subsidiary (more than 50%)
+        The group holds 60 of 100 votes (60%)
+          classes.csv row 2: 100 common shares issued, 1 vote each
+          holdings.csv row 2: B holds 60 common shares, 60 votes
+        B is controlled through 100 of 100 votes (100%)
+          classes.csv row 3: 100 common shares issued, 1 vote each
+          holdings.csv row 4: C holds 100 common shares, 100 votes
+        C is controlled through 80 of 100 votes (80%)
+          classes.csv row 4: 100 common shares issued, 1 vote each
+          holdings.csv row 5: P holds 80 common shares, 80 votes
+      """)
+  })
+}
+
 test "each finding has its own row, all of its counts and its whole chain" with scenarios {
   with_example(() => {
     write_backward_chain(statuses: """

@@ -171,3 +171,37 @@ pub fn check(world: World, day: Int) -> List<List<Text>> {
 
   findings
 }
+
+fn standing(world: World, company: Int, day: Int) -> Text {
+  "C{company}: {worded(world, world.status(world.group(day), company, day))}"
+}
+
+// Returns the paragraphs of each section of `group`, with those nearest to the parent first.
+pub fn group(world: World, day: Int) -> List<List<Text>> {
+  var members = List<List<Text>>()
+  for distance in 1..company_count {
+    for company in 0..company_count {
+      if world.distance(company, day) != distance { continue }
+      members.push([standing(world, company, day), counts(world, company, day)[0]])
+    }
+  }
+
+  controlled = if members.size == 1 { "1 company" } else { "{members.size} companies" }
+  var opening: List<Text> = ["On 1970-01-{(day + 1).zero_pad(2)}, C0 controls {controlled}."]
+  if world.is_gone(0, day) { opening.push("{dissolution(world, 0)}.") }
+  members.insert(0, opening)
+  members
+}
+
+// Returns the paragraphs of `explain`.
+pub fn explain(world: World, company: Int, day: Int) -> List<Text> {
+  opening = "On 1970-01-{(day + 1).zero_pad(2)}, C{company}"
+  if world.is_gone(company, day) {
+    return ["{opening} no longer exists: {dissolution(world, company)}."]
+  }
+
+  if company == 0 { return ["{opening} is the parent."] }
+  verb = if is_member(world, company, day) { "is" } else { "is not" }
+  ["{opening} {verb} controlled by C0.", standing(world, company, day)]
+    + counts(world, company, day)
+}

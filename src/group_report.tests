@@ -1,0 +1,33 @@
+// Reads the text of the reports on one day, and compares it with the model.
+import ./load { load }
+import ./model { World, company_count, last_day }
+import ./model_report
+import ./printed
+
+// The same registers are tried on every run, so that a quick one can't miss the rarer cases.
+const seeds = 60
+
+test "group lists just the model's members, nearest first, row for row" {
+  for seed in 0..seeds {
+    world = World.random(u64(seed))
+    register = load(world.files())
+    for day in 0..=last_day {
+      report = list_group(Survey(register, 0, day))
+      expect printed.sections_on(report, day) == model_report.group(world, day)
+    }
+  }
+}
+
+test "explain gives the model's verdict and its whole chain, row for row" {
+  for seed in 0..seeds {
+    world = World.random(u64(seed))
+    register = load(world.files())
+    for day in 0..=last_day {
+      survey = Survey(register, 0, day)
+      for company in 0..company_count {
+        paragraphs = printed.sections_on(explain(survey, company), day).flat_map(section => section)
+        expect paragraphs.sorted() == model_report.explain(world, company, day).sorted()
+      }
+    }
+  }
+}
