@@ -13,11 +13,55 @@ pub data Overallocation {
   holdings: List<Holding>,
 }
 
+pub spec fn is_overallocated(register: Register, id: CompanyId, at: Size, day: Day) -> Bool {
+  id < register.companies.size
+    and at < register.companies[id].classes.size
+    and register.companies[id].classes[at].is_overallocated_on(day)
+}
+
+pub spec fn reports(found: [Overallocation], id: CompanyId, at: Size, day: Day) -> Bool {
+  found.any(finding => finding.company == id and finding.class == at and finding.period.covers(day))
+}
+
+// Whether `found` has just the overallocations of the classes that come before this one.
+spec fn is_done_before(
+  found: [Overallocation],
+  register: Register,
+  window: Period,
+  next_id: Int,
+  next_at: Int,
+) -> Bool {
+  every id: CompanyId, at: Size, day: Day {
+    is_done = id < next_id or (id == next_id and at < next_at)
+    reports(found, id, at, day)
+      == (is_done and window.covers(day) and is_overallocated(register, id, at, day))
+  }
+}
+
 pub fn find(register: Register, window: Period) -> List<Overallocation> {
+  // Every class is reported on each day that it's overallocated, and nothing else is.
+  claim every id: CompanyId, at: Size, day: Day {
+    reports(result, id, at, day) == (window.covers(day) and is_overallocated(register, id, at, day))
+  }
+
   var found = List<Overallocation>()
   for id, company in register.companies {
+    invariant is_done_before(found, register, window, id, 0)
+
     for at, class in company.classes {
-      for period in overallocated_periods(class, window) {
+      invariant is_done_before(found, register, window, id, at)
+
+      spec before = found
+      periods = overallocated_periods(class, window)
+      for done, period in periods {
+        invariant every other_id: CompanyId, other_at: Size, day: Day {
+          reports(found, other_id, other_at, day)
+            == (reports(before, other_id, other_at, day)
+              or (other_id == id
+                and other_at == at
+                and periods[..done].any(earlier => earlier.covers(day))))
+        }
+
         holdings = class.holdings.filter(holding => {
           holding.shares > 0 and holding.period.overlap(period) is not none
         })

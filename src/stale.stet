@@ -11,17 +11,117 @@ pub data StaleStake {
   period: Period,
 }
 
+// Whether a holding in the company `id` is still held after its holder or that company is gone.
+pub spec fn outlasts(
+  register: Register,
+  id: CompanyId,
+  holding: Holding,
+  party: CompanyId,
+  day: Day,
+) -> Bool {
+  (party == id or party == holding.holder)
+    and holding.is_held_on(day)
+    and party < register.companies.size
+    and not register.companies[party].exists_on(day)
+}
+
+pub spec fn is_stale(
+  register: Register,
+  id: CompanyId,
+  at: Size,
+  holding: Holding,
+  party: CompanyId,
+  day: Day,
+) -> Bool {
+  id < register.companies.size
+    and at < register.companies[id].classes.size
+    and register.companies[id].classes[at].holdings.has(holding)
+    and outlasts(register, id, holding, party, day)
+}
+
+pub spec fn reports(
+  found: [StaleStake],
+  id: CompanyId,
+  at: Size,
+  holding: Holding,
+  party: CompanyId,
+  day: Day,
+) -> Bool {
+  found.any(finding => {
+    finding.company == id
+      and finding.class == at
+      and finding.holding == holding
+      and finding.dissolved == party
+      and finding.period.covers(day)
+  })
+}
+
+spec fn is_done_before(
+  found: [StaleStake],
+  register: Register,
+  window: Period,
+  next_id: Int,
+  next_at: Int,
+) -> Bool {
+  every id: CompanyId, at: Size, holding: Holding, party: CompanyId, day: Day {
+    is_done = id < next_id or (id == next_id and at < next_at)
+    reports(found, id, at, holding, party, day)
+      == (is_done and window.covers(day) and is_stale(register, id, at, holding, party, day))
+  }
+}
+
 pub fn find(register: Register, window: Period) -> List<StaleStake> {
+  // Every holding is reported on each day that it's stale, and nothing else is.
+  claim every id: CompanyId, at: Size, holding: Holding, party: CompanyId, day: Day {
+    reports(result, id, at, holding, party, day)
+      == (window.covers(day) and is_stale(register, id, at, holding, party, day))
+  }
+
   var found = List<StaleStake>()
   for id, company in register.companies {
+    invariant is_done_before(found, register, window, id, 0)
+
     for at, class in company.classes {
-      for holding in class.holdings {
-        parties: List<CompanyId> = if holding.holder == id { [id] } else { [holding.holder, id] }
-        for party in parties {
-          period = stale_period(holding, register.companies[party], window) else continue
-          found.push(StaleStake { company: id, class: at, holding, dissolved: party, period })
-        }
-      }
+      invariant is_done_before(found, register, window, id, at)
+
+      found.append(find_in_class(register, id, at, class.holdings, window))
+    }
+  }
+
+  found
+}
+
+fn find_in_class(
+  register: Register,
+  id: CompanyId,
+  at: Size,
+  holdings: [Holding],
+  window: Period,
+) -> List<StaleStake> {
+  claim every other_id: CompanyId, other_at: Size, holding: Holding, party: CompanyId, day: Day {
+    reports(result, other_id, other_at, holding, party, day)
+      == (other_id == id
+        and other_at == at
+        and window.covers(day)
+        and holdings.has(holding)
+        and outlasts(register, id, holding, party, day))
+  }
+
+  var found = List<StaleStake>()
+  for done, holding in holdings {
+    invariant every other_id: CompanyId, other_at: Size, other: Holding, party: CompanyId, day: Day {
+      reports(found, other_id, other_at, other, party, day)
+        == (other_id == id
+          and other_at == at
+          and window.covers(day)
+          and holdings[..done].has(other)
+          and outlasts(register, id, other, party, day))
+    }
+
+    parties: List<CompanyId> = if holding.holder == id { [id] } else { [holding.holder, id] }
+    for party in parties {
+      period = stale_period(holding, register.companies[party], window) else continue
+      found.push(StaleStake { company: id, class: at, holding, dissolved: party, period })
     }
   }
 
