@@ -57,3 +57,15 @@ pub fn Threshold.is_stricter_than(self, other: Threshold) -> Bool {
   others = other.numerator * @denominator
   own > others or (own == others and other.is_inclusive and not @is_inclusive)
 }
+
+// Votes that meet one threshold also meet any that isn't stricter.
+pub proof fn easier_is_met(met: Threshold, easier: Threshold, votes: Int, total: Int) {
+  require not easier.is_stricter_than(met) and reaches(met, votes, total)
+  claim reaches(easier, votes, total)
+}
+
+// Strictness is an order that a sort can use.
+pub proof fn strictness_is_an_order(a: Threshold, b: Threshold, c: Threshold) {
+  claim not (a.is_stricter_than(b) and b.is_stricter_than(a))
+  claim if a.is_stricter_than(c) { a.is_stricter_than(b) or b.is_stricter_than(c) }
+}
