@@ -36,8 +36,55 @@ spec fn votes_of(stakes: [Stake], holder: CompanyId) -> Int {
   stakes.sum(stake => if stake.holding.holder == holder { stake.votes } else { 0 })
 }
 
+spec fn stakes_among(
+  holdings: [Holding],
+  at: Size,
+  issue: Issue,
+  issuer: CompanyId,
+  day: Day,
+) -> [Stake] {
+  holdings
+    .filter(holding => holding.is_held_on(day) and holding.holder != issuer)
+    .map(holding => Stake { class: at, holding, votes: holding.shares * issue.votes_per_share })
+}
+
+spec fn class_stakes(class: ShareClass, at: Size, issuer: CompanyId, day: Day) -> [Stake] {
+  issue = class.issue_on(day) else return []
+  if issue.votes_per_share == 0 { [] } else { stakes_among(class.holdings, at, issue, issuer, day) }
+}
+
+// The stakes in the first `count` of these classes.
+spec fn stakes_in(classes: [ShareClass], count: Size, issuer: CompanyId, day: Day) -> [Stake] {
+  if count == 0 or count > classes.size { return [] }
+  stakes_in(classes, count - 1, issuer, day)
+    + class_stakes(classes[count - 1], count - 1, issuer, day)
+}
+
+// The rows that give others votes in a company on a day, according to the register.
+pub spec fn stakes_on(company: Company, id: CompanyId, day: Day) -> [Stake] {
+  if company.exists_on(day) {
+    stakes_in(company.classes, company.classes.size, id, day)
+  } else {
+    []
+  }
+}
+
+// A company's votes outstanding on a day, according to the register.
+pub spec fn total_on(company: Company, id: CompanyId, day: Day) -> Int {
+  if company.exists_on(day) {
+    company.classes.sum(class => votes_outstanding(class, id, day))
+  } else {
+    0
+  }
+}
+
+pub spec fn Ballot.is_for(self, company: Company, id: CompanyId, day: Day) -> Bool {
+  @stakes == stakes_on(company, id, day) and @total == total_on(company, id, day)
+}
+
 // A dissolved company has no votes at all.
 pub fn Ballot.new(company: Company, id: CompanyId, day: Day) -> Ballot {
+  claim result.is_for(company, id, day)
   claim if not company.exists_on(day) { result.total == 0 and result.stakes.is_empty() }
   claim if company.exists_on(day) {
     result.total == company.classes.sum(class => votes_outstanding(class, id, day))
@@ -55,12 +102,18 @@ pub fn Ballot.new(company: Company, id: CompanyId, day: Day) -> Ballot {
 
   var ballot = Ballot {}
   if not company.exists_on(day) { return ballot }
-  for at, class in company.classes { ballot.add_class(class, at, id, day) }
+  for at, class in company.classes {
+    invariant ballot.stakes == stakes_in(company.classes, at, id, day)
+
+    ballot.add_class(class, at, id, day)
+  }
+
   ballot
 }
 
 fn Ballot.add_class(edit self, class: ShareClass, at: Size, issuer: CompanyId, day: Day) {
   claim @total == old @total + votes_outstanding(class, issuer, day)
+  claim @stakes == old @stakes + class_stakes(class, at, issuer, day)
   claim every holder: CompanyId {
     votes_of(@stakes, holder)
       == votes_of(old @stakes, holder)
@@ -80,6 +133,7 @@ fn Ballot.add_class(edit self, class: ShareClass, at: Size, issuer: CompanyId, d
 
   var own_shares: i128 = 0
   for done, holding in class.holdings {
+    invariant @stakes == old @stakes + stakes_among(class.holdings[..done], at, issue, issuer, day)
     invariant own_shares == shares_held(class.holdings[..done], issuer, day)
     invariant every holder: CompanyId {
       shares = if holder == issuer { 0 } else { shares_held(class.holdings[..done], holder, day) }
@@ -103,5 +157,53 @@ fn Ballot.add_class(edit self, class: ShareClass, at: Size, issuer: CompanyId, d
   // classes.
   if own_shares < issue.shares {
     @total += (issue.shares - own_shares) * issue.votes_per_share
+  }
+}
+
+// A ballot stays good for as long as none of its company's rows begins or ends.
+pub proof fn same_rows_same_ballot(company: Company, id: CompanyId, day: Day, other: Day) {
+  require company.is_same_on(day, other)
+  claim stakes_on(company, id, day) == stakes_on(company, id, other)
+  claim total_on(company, id, day) == total_on(company, id, other)
+
+  prove every at, class in company.classes {
+    class_stakes(class, at, id, day) == class_stakes(class, at, id, other)
+      and votes_outstanding(class, id, day) == votes_outstanding(class, id, other)
+  } by {
+    same_rows_same_class(class, at, id, day, other)
+  }
+
+  prove every count in 0..=company.classes.size {
+    stakes_in(company.classes, count, id, day) == stakes_in(company.classes, count, id, other)
+  }
+}
+
+proof fn same_rows_same_class(class: ShareClass, at: Size, id: CompanyId, day: Day, other: Day) {
+  require class.is_same_on(day, other)
+  claim class_stakes(class, at, id, day) == class_stakes(class, at, id, other)
+  claim votes_outstanding(class, id, day) == votes_outstanding(class, id, other)
+
+  prove class.issue_on(day) == class.issue_on(other)
+  prove shares_held(class.holdings, id, day) == shares_held(class.holdings, id, other)
+
+  if class.issue_on(day) is some(issue) {
+    same_rows_same_stakes(class.holdings, at, issue, id, day, other)
+  }
+}
+
+proof fn same_rows_same_stakes(
+  holdings: [Holding],
+  at: Size,
+  issue: Issue,
+  id: CompanyId,
+  day: Day,
+  other: Day,
+) {
+  require every holding in holdings { holding.period.covers(day) == holding.period.covers(other) }
+  claim stakes_among(holdings, at, issue, id, day) == stakes_among(holdings, at, issue, id, other)
+  decreases holdings.size
+
+  if holdings.size > 0 {
+    same_rows_same_stakes(holdings[..holdings.size - 1], at, issue, id, day, other)
   }
 }

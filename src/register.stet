@@ -57,6 +57,18 @@ pub fn ShareClass.is_overallocated_on(self, day: Day) -> Bool {
   @allocated_on(day) > @issued_on(day)
 }
 
+// Whether the same rows stand on both days.
+pub spec fn ShareClass.is_same_on(self, day: Day, other: Day) -> Bool {
+  @issues.all(issue => issue.period.covers(day) == issue.period.covers(other))
+    and @holdings.all(holding => holding.period.covers(day) == holding.period.covers(other))
+}
+
+pub spec fn Company.is_same_on(self, day: Day, other: Day) -> Bool {
+  @exists_on(day) == @exists_on(other)
+    and @classes.all(class => class.is_same_on(day, other))
+    and @declarations.all(listed => listed.period.covers(day) == listed.period.covers(other))
+}
+
 // Returns the last day before one of the class's rows next begins or ends.
 pub fn ShareClass.steady_until(self, day: Day) -> Day {
   claim result >= day
@@ -72,6 +84,9 @@ pub fn ShareClass.steady_until(self, day: Day) -> Day {
 // Returns the last day before anything that's recorded about the company next changes.
 pub fn Company.steady_until(self, day: Day) -> Day {
   claim result >= day
+  claim every later: Day {
+    if day <= later <= result { @is_same_on(day, later) }
+  }
 
   var last = end_of_time
   if @dissolved is some(dissolved) and day <= dissolved { last = dissolved }

@@ -1,8 +1,8 @@
 // The group as it stands on one day, which can be moved forward from change to change.
-import ./ballot { Ballot }
+import ./ballot { Ballot, same_rows_same_ballot }
 import ./control { Group }
 import ./period { Day }
-import ./register { CompanyId, Register }
+import ./register { Company, CompanyId, Register }
 
 pub type Survey {
   pub readonly register: read Register,
@@ -12,8 +12,29 @@ pub type Survey {
   pub readonly group: Group,
   last_steady_days: List<Day>,  // Each company's ballot is good through its day here.
 }
+  claim @parent < @register.companies.size
+
+  // The ballots are the register's for the day, however the survey came to it.
+  claim are_ballots_on(@ballots, @register, @day)
+  claim @last_steady_days.size == @register.companies.size
+    and every id, company in @register.companies {
+      stands_through(company, @day, @last_steady_days[id])
+    }
+
+spec fn are_ballots_on(ballots: [Ballot], register: Register, day: Day) -> Bool {
+  ballots.size == register.companies.size
+    and every id, company in register.companies { ballots[id].is_for(company, id, day) }
+}
+
+spec fn stands_through(company: Company, first: Day, last: Day) -> Bool {
+  first <= last and every day: Day {
+    if first <= day <= last { company.is_same_on(first, day) }
+  }
+}
 
 pub fn Survey.new(register: Register, parent: CompanyId, day: Day) -> Survey {
+  claim identical(result.register, register) and result.parent == parent and result.day == day
+
   ballots = List.filled_by(register.companies.size, id => Ballot(register.companies[id], id, day))
   group = grow_group(register, parent, day, ballots)
   last_steady_days = register.companies.map(company => company.steady_until(day))
@@ -22,15 +43,31 @@ pub fn Survey.new(register: Register, parent: CompanyId, day: Day) -> Survey {
 
 // Returns the last day on which everything in the register still stands as it does now.
 pub fn Survey.steady_until(self) -> Day {
+  claim result >= @day
+  claim every company in @register.companies { stands_through(company, @day, result) }
+
   @last_steady_days.min() else panic("a register has at least its parent")
 }
 
 pub fn Survey.advance_to(edit self, day: Day) {
   require day >= @day
+  claim identical(@register, old @register) and @parent == old @parent and @day == day
 
   register = @register
   for id, company in register.companies {
-    if @last_steady_days[id] >= day { continue }
+    invariant @ballots.size == register.companies.size == @last_steady_days.size
+    invariant every other, listed in register.companies {
+      as_of = if other < id { day } else { @day }
+      @ballots[other].is_for(listed, other, as_of)
+        and stands_through(listed, as_of, @last_steady_days[other])
+    }
+
+    if @last_steady_days[id] >= day {
+      proof same_rows_same_ballot(company, id, @day, day)
+      prove stands_through(company, day, @last_steady_days[id])
+      continue
+    }
+
     @ballots[id] = Ballot(company, id, day)
     @last_steady_days[id] = company.steady_until(day)
   }
