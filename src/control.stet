@@ -27,16 +27,16 @@ pub fn Group.rests_on(self, company: CompanyId, stake: Stake) -> Bool {
   @rounds.get(company) is some(some(round)) and @had_before(stake.holding.holder, round)
 }
 
-spec fn pooled(group: Group, stakes: [Stake]) -> Int {
+pub spec fn pooled(group: Group, stakes: [Stake]) -> Int {
   stakes.sum(stake => if group.has(stake.holding.holder) { stake.votes } else { 0 })
 }
 
-spec fn pooled_before(group: Group, stakes: [Stake], round: Int) -> Int {
+pub spec fn pooled_before(group: Group, stakes: [Stake], round: Int) -> Int {
   stakes.sum(stake => if group.had_before(stake.holding.holder, round) { stake.votes } else { 0 })
 }
 
 // Every member but the parent is controlled by members that joined before it.
-spec fn is_founded(
+pub spec fn is_founded(
   group: Group,
   ballots: [Ballot],
   parent: CompanyId?,
@@ -49,24 +49,27 @@ spec fn is_founded(
   }
 }
 
+// No company that the group could control is left outside.
+pub spec fn is_complete(group: Group, ballots: [Ballot], control: Threshold) -> Bool {
+  every id, ballot in ballots {
+    if not group.has(id) {
+      not reaches(control, pooled(group, ballot.stakes), ballot.total)
+    }
+  }
+}
+
 // `ballots` has one for each company. `parent` is none once it has been dissolved.
 pub fn Group.grow(ballots: [Ballot], parent: CompanyId?, control: Threshold) -> Group {
   require if parent is some(id) { id < ballots.size }
   claim if parent is some(id) { result.has(id) }
   claim is_founded(result, ballots, parent, control)
+  claim is_complete(result, ballots, control)
 
   // The stakes that control is said to rest on are enough by themselves.
   claim every id, ballot in ballots {
     if result.has(id) and parent != id {
       votes = ballot.stakes.sum(stake => if result.rests_on(id, stake) { stake.votes } else { 0 })
       reaches(control, votes, ballot.total)
-    }
-  }
-
-  // No company that the group could control is left outside.
-  claim every id, ballot in ballots {
-    if not result.has(id) {
-      not reaches(control, pooled(result, ballot.stakes), ballot.total)
     }
   }
 

@@ -1,8 +1,11 @@
 // The group as it stands on one day, which can be moved forward from change to change.
 import ./ballot { Ballot, same_rows_same_ballot }
-import ./control { Group }
+import ./control { Group, pooled, pooled_before }
 import ./period { Day }
 import ./register { Company, CompanyId, Register }
+import ./standing {
+  are_ballots_on, group_votes, grown_group_is_right, is_grown, is_inside, status_on,
+}
 
 pub type Survey {
   pub readonly register: read Register,
@@ -21,10 +24,9 @@ pub type Survey {
       stands_through(company, @day, @last_steady_days[id])
     }
 
-spec fn are_ballots_on(ballots: [Ballot], register: Register, day: Day) -> Bool {
-  ballots.size == register.companies.size
-    and every id, company in register.companies { ballots[id].is_for(company, id, day) }
-}
+  // The group is grown from them, so it has just the companies that are inside on that day.
+  claim is_grown(@group, @ballots, @register, @parent, @day)
+  claim every id: CompanyId { @group.has(id) == is_inside(@register, @parent, @day, id) }
 
 spec fn stands_through(company: Company, first: Day, last: Day) -> Bool {
   first <= last and every day: Day {
@@ -78,20 +80,54 @@ pub fn Survey.advance_to(edit self, day: Day) {
 
 // Any other dissolved company stays outside because it has no votes to be controlled by.
 fn grow_group(register: Register, parent: CompanyId, day: Day, ballots: [Ballot]) -> Group {
+  proved require are_ballots_on(ballots, register, day)
+  claim is_grown(result, ballots, register, parent, day)
+  claim every id: CompanyId { result.has(id) == is_inside(register, parent, day, id) } by {
+    grown_group_is_right(result, ballots, register, parent, day)
+  }
+
   living_parent: CompanyId? = if register.companies[parent].exists_on(day) { parent } else { none }
   Group.grow(ballots, living_parent, register.scale.control.threshold)
 }
 
 // Returns the position in the scale of the status that the group's votes give a company.
 pub fn Survey.earned_status(self, company: CompanyId) -> Size? {
+  claim result == status_on(@register, @parent, @day, company)
+
+  // The status found never contradicts "controlled" or "not controlled".
+  claim if company != @parent {
+    (result is some(at) and @register.scale.statuses[at].is_control) == @group.has(company)
+  }
+
   ballot = @ballots[company]
+  prove pooled(@group, ballot.stakes) == group_votes(@register, @parent, @day, company)
+  prove if @group.rounds[company] is some(round) {
+    pooled_before(@group, ballot.stakes, round) <= pooled(@group, ballot.stakes)
+  }
+
   @register.scale.earned(@group.votes(ballot.stakes), ballot.total)
 }
 
 // Returns the controlled companies, each after all those that its control rests on.
 pub fn Survey.members(self) -> List<CompanyId> {
+  claim every id: CompanyId {
+    result.count_of(id)
+      == if id != @parent and is_inside(@register, @parent, @day, id) { 1 } else { 0 }
+  }
+
+  claim every at, member in result, later in result[at..] {
+    every stake in @ballots[member].stakes {
+      if @group.rests_on(member, stake) { stake.holding.holder != later }
+    }
+  }
+
   var members = List<CompanyId>()
   for id in 0..@ballots.size {
+    invariant every other: CompanyId {
+      members.count_of(other)
+        == if other < id and other != @parent and @group.has(other) { 1 } else { 0 }
+    }
+
     if @group.has(id) and id != @parent { members.push(id) }
   }
 

@@ -1,0 +1,98 @@
+// Lemmas that tie the definitions in standing.stet to the group that the code grows.
+part of standing
+
+// A group that's grown from a day's ballots has just the companies that are inside on that day.
+pub proof fn grown_group_is_right(
+  group: Group,
+  ballots: [Ballot],
+  register: Register,
+  parent: CompanyId,
+  day: Day,
+) {
+  require are_ballots_on(ballots, register, day) and is_grown(group, ballots, register, parent, day)
+  claim every id: CompanyId { group.has(id) == is_inside(register, parent, day, id) }
+
+  prove every id: CompanyId, steps: Size {
+    if is_reached(register, parent, day, id, steps) { group.has(id) }
+  } by {
+    reached_are_members(group, ballots, register, parent, day, steps)
+  }
+
+  prove every id: CompanyId {
+    if group.has(id) { is_inside(register, parent, day, id) }
+  } by {
+    if group.rounds.get(id) is some(some(round)) {
+      members_are_reached(group, ballots, register, parent, day, round)
+      prove is_reached(register, parent, day, id, round)
+    }
+  }
+}
+
+proof fn reached_are_members(
+  group: Group,
+  ballots: [Ballot],
+  register: Register,
+  parent: CompanyId,
+  day: Day,
+  steps: Int,
+) {
+  require are_ballots_on(ballots, register, day) and is_grown(group, ballots, register, parent, day)
+  require steps >= 0
+  claim every id: CompanyId {
+    if is_reached(register, parent, day, id, steps) { group.has(id) }
+  }
+
+  decreases steps
+
+  if steps == 0 { return }
+  reached_are_members(group, ballots, register, parent, day, steps - 1)
+  prove every ballot in ballots {
+    votes_reached(ballot.stakes, register, parent, day, steps - 1) <= pooled(group, ballot.stakes)
+  }
+}
+
+proof fn members_are_reached(
+  group: Group,
+  ballots: [Ballot],
+  register: Register,
+  parent: CompanyId,
+  day: Day,
+  round: Int,
+) {
+  require are_ballots_on(ballots, register, day) and is_grown(group, ballots, register, parent, day)
+  require round >= 0
+  claim every id: CompanyId {
+    if group.rounds.get(id) is some(some(joined)) and joined <= round {
+      is_reached(register, parent, day, id, round)
+    }
+  }
+
+  decreases round
+
+  if round > 0 {
+    members_are_reached(group, ballots, register, parent, day, round - 1)
+  }
+
+  prove every id, ballot in ballots {
+    if group.rounds[id] is some(joined) and joined <= round {
+      pooled_before(group, ballot.stakes, joined)
+        <= if round == 0 {
+          0
+        } else {
+          votes_reached(ballot.stakes, register, parent, day, round - 1)
+        }
+    }
+  }
+}
+
+spec fn votes_reached(
+  stakes: [Stake],
+  register: Register,
+  parent: CompanyId,
+  day: Day,
+  steps: Int,
+) -> Int {
+  stakes.sum(stake => {
+    if is_reached(register, parent, day, stake.holding.holder, steps) { stake.votes } else { 0 }
+  })
+}

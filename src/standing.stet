@@ -1,0 +1,70 @@
+// Where a company stands on one day, defined from the register alone. Nothing here runs: it's what
+// the claims about the group and the findings are measured against.
+import ./ballot { Ballot, Stake, stakes_on, total_on }
+import ./control { Group, is_complete, is_founded, pooled, pooled_before }
+import ./period { Day }
+import ./register { CompanyId, Register }
+import ./threshold { reaches }
+
+part proofs/standing
+
+// Whether control reaches a company in at most this many steps from the parent.
+pub spec fn is_reached(
+  register: Register,
+  parent: CompanyId,
+  day: Day,
+  id: CompanyId,
+  steps: Int,
+) -> Bool {
+  decreases steps
+
+  company = register.companies.get(id) else return false
+  if id == parent { return company.exists_on(day) }
+  if steps <= 0 { return false }
+  votes = stakes_on(company, id, day).sum(stake => {
+    if is_reached(register, parent, day, stake.holding.holder, steps - 1) { stake.votes } else { 0 }
+  })
+
+  reaches(register.scale.control.threshold, votes, total_on(company, id, day))
+}
+
+// Whether a company is the parent, or is controlled by it.
+pub spec fn is_inside(register: Register, parent: CompanyId, day: Day, id: CompanyId) -> Bool {
+  any steps: Size { is_reached(register, parent, day, id, steps) }
+}
+
+// The votes that the whole group holds in a company.
+pub spec fn group_votes(register: Register, parent: CompanyId, day: Day, id: CompanyId) -> Int {
+  company = register.companies.get(id) else return 0
+  stakes_on(company, id, day).sum(stake => {
+    if is_inside(register, parent, day, stake.holding.holder) { stake.votes } else { 0 }
+  })
+}
+
+// The position in the scale of the strictest status that the group's votes give a company.
+pub spec fn status_on(register: Register, parent: CompanyId, day: Day, id: CompanyId) -> Int? {
+  company = try register.companies.get(id)
+  votes = group_votes(register, parent, day, id)
+  total = total_on(company, id, day)
+  register.scale.statuses.find_where(status => reaches(status.threshold, votes, total))
+}
+
+pub spec fn are_ballots_on(ballots: [Ballot], register: Register, day: Day) -> Bool {
+  ballots.size == register.companies.size
+    and every id, company in register.companies { ballots[id].is_for(company, id, day) }
+}
+
+// Whether a group was grown from these ballots, with the register's parent and threshold.
+pub spec fn is_grown(
+  group: Group,
+  ballots: [Ballot],
+  register: Register,
+  parent: CompanyId,
+  day: Day,
+) -> Bool {
+  company = register.companies.get(parent) else return false
+  control = register.scale.control.threshold
+  group.has(parent) == company.exists_on(day)
+    and is_founded(group, ballots, parent, control)
+    and is_complete(group, ballots, control)
+}
