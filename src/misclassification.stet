@@ -1,8 +1,11 @@
 // Finds the days on which a company's declared status isn't the one that the group's votes give it.
 import ./evidence { Count }
-import ./period { Dated, Period, record }
+import ./period { Dated, Day, Period, record }
 import ./register { CompanyId, Declaration, Register }
-import ./survey { Survey }
+import ./standing { is_inside, status_on }
+import ./survey { Survey, standings_last, stands_through }
+
+part proofs/misclassification
 
 // `earned` is a position in the scale.
 pub data Mismatch {
@@ -22,17 +25,100 @@ pub data Misclassification {
   chain: Map<CompanyId, List<Dated<Count>>> = Map(),
 }
 
+pub spec fn is_misclassified(
+  register: Register,
+  parent: CompanyId,
+  day: Day,
+  id: CompanyId,
+) -> Bool {
+  company = register.companies.get(id) else return false
+  id != parent and company.declaration_on(day)?.status != status_on(register, parent, day, id)
+}
+
+// Whether all that a mismatch says is true of a company on a day.
+pub spec fn Mismatch.is_true(
+  self,
+  register: Register,
+  parent: CompanyId,
+  day: Day,
+  id: CompanyId,
+) -> Bool {
+  company = register.companies.get(id) else return false
+  is_misclassified(register, parent, day, id)
+    and @declaration == company.declaration_on(day)
+    and @earned == status_on(register, parent, day, id)
+    and @is_controlled == is_inside(register, parent, day, id)
+    and @is_dissolved == not company.exists_on(day)
+}
+
+pub spec fn Misclassification.is_true(self, register: Register, parent: CompanyId) -> Bool {
+  every day: Day {
+    if @period.covers(day) { @mismatch.is_true(register, parent, day, @company) }
+  }
+}
+
+pub spec fn reports(found: [Misclassification], id: CompanyId, day: Day) -> Bool {
+  found.any(finding => finding.company == id and finding.period.covers(day))
+}
+
+// Whether a finding comes before another, and couldn't have been joined to it.
+spec fn Misclassification.precedes(self, next: Misclassification) -> Bool {
+  if @company != next.company { return @company < next.company }
+  @period.last < next.period.first
+    and (@period.last + 1 < next.period.first or @mismatch != next.mismatch)
+}
+
+pub spec fn are_in_order(found: [Misclassification]) -> Bool {
+  every later in 0..found.size, earlier in 0..later { found[earlier].precedes(found[later]) }
+}
+
 // Returns the findings in the order of the companies, and then by date.
 pub fn find(register: Register, parent: CompanyId, window: Period) -> List<Misclassification> {
+  // Every company is reported on each day that it's misclassified, and nothing else is.
+  claim every id: CompanyId, day: Day {
+    reports(result, id, day) == (window.covers(day) and is_misclassified(register, parent, day, id))
+  }
+
+  // Each finding is right on all of its days, and no two of them overlap or could be joined.
+  claim every finding in result { finding.is_true(register, parent) }
+  claim are_in_order(result)
+
   var by_company = List.filled(register.companies.size, List<Misclassification>())
   var survey = Survey(register, parent, window.first)
   loop {
+    invariant identical(survey.register, register)
+      and survey.parent == parent
+      and window.covers(survey.day)
+    invariant by_company.size == register.companies.size
+    invariant every id, history in by_company {
+      is_history(history, register, parent, id, window.first, survey.day)
+    }
+
     span = Period { first: survey.day, last: min(survey.steady_until(), window.last) }
     for company in 0..register.companies.size {
-      mismatch = find_mismatch(survey, company) else continue
+      invariant by_company.size == register.companies.size
+      invariant every id, history in by_company {
+        is_history(
+          history,
+          register,
+          parent,
+          id,
+          window.first,
+          if id < company { span.last + 1 } else { span.first },
+        )
+      }
+
+      spec before = by_company[company]
+      proof span_is_uniform(survey, company, span)
+      mismatch = find_mismatch(survey, company) else {
+        proof history_skips(before, register, parent, company, window.first, span)
+        continue
+      }
+
       edit history = by_company[company]
       extend_history(edit history, company, mismatch, span)
       add_evidence(edit history[history.size - 1], survey, span)
+      proof history_grows(before, history, register, parent, company, window.first, mismatch, span)
     }
 
     if span.last == window.last { break }
@@ -40,12 +126,30 @@ pub fn find(register: Register, parent: CompanyId, window: Period) -> List<Miscl
   }
 
   var found = List<Misclassification>()
-  for history in take by_company { found.append(history) }
+  for done, history in take by_company {
+    invariant every finding in found {
+      finding.company < done and finding.is_true(register, parent)
+    }
+
+    invariant are_in_order(found)
+    invariant every id: CompanyId, day: Day {
+      reports(found, id, day)
+        == (id < done and window.covers(day) and is_misclassified(register, parent, day, id))
+    }
+
+    found.append(history)
+  }
+
   found
 }
 
 // A company with no declaration is taken to be declared as having no status.
 fn find_mismatch(survey: Survey, id: CompanyId) -> Mismatch? {
+  claim (result is not none) == is_misclassified(survey.register, survey.parent, survey.day, id)
+  claim if result is some(mismatch) {
+    mismatch.is_true(survey.register, survey.parent, survey.day, id)
+  }
+
   if id == survey.parent { return none }
 
   company = survey.register.companies[id]
@@ -66,6 +170,8 @@ fn extend_history(
   mismatch: Mismatch,
   span: Period,
 ) {
+  claim is_extended(old history, history, company, mismatch, span)
+
   if edit history.last() is some(latest)
       and latest.period.last + 1 == span.first
       and latest.mismatch == mismatch {
@@ -76,6 +182,10 @@ fn extend_history(
 }
 
 fn add_evidence(edit finding: Misclassification, survey: Survey, span: Period) {
+  claim finding.company == old finding.company
+    and finding.mismatch == old finding.mismatch
+    and finding.period == old finding.period
+
   record(edit finding.counts, span, evidence.full_count(survey, finding.company))
   for link in evidence.chain(survey, finding.company) {
     edit counts = finding.chain.get_or_insert(link, [])

@@ -28,7 +28,7 @@ pub type Survey {
   claim is_grown(@group, @ballots, @register, @parent, @day)
   claim every id: CompanyId { @group.has(id) == is_inside(@register, @parent, @day, id) }
 
-spec fn stands_through(company: Company, first: Day, last: Day) -> Bool {
+pub spec fn stands_through(company: Company, first: Day, last: Day) -> Bool {
   first <= last and every day: Day {
     if first <= day <= last { company.is_same_on(first, day) }
   }
@@ -49,6 +49,33 @@ pub fn Survey.steady_until(self) -> Day {
   claim every company in @register.companies { stands_through(company, @day, result) }
 
   @last_steady_days.min() else panic("a register has at least its parent")
+}
+
+// Every company stands where it does now for as long as no row begins or ends.
+pub proof fn standings_last(survey: Survey, later: Day) {
+  require every company in survey.register.companies { company.is_same_on(survey.day, later) }
+  claim every id: CompanyId {
+    is_inside(survey.register, survey.parent, later, id)
+      == is_inside(survey.register, survey.parent, survey.day, id)
+  }
+
+  claim every id: CompanyId {
+    status_on(survey.register, survey.parent, later, id)
+      == status_on(survey.register, survey.parent, survey.day, id)
+  }
+
+  register = survey.register
+  prove every id, company in register.companies {
+    survey.ballots[id].is_for(company, id, later)
+  } by {
+    same_rows_same_ballot(company, id, survey.day, later)
+  }
+
+  grown_group_is_right(survey.group, survey.ballots, register, survey.parent, later)
+  prove every id: CompanyId {
+    group_votes(register, survey.parent, later, id)
+      == group_votes(register, survey.parent, survey.day, id)
+  }
 }
 
 pub fn Survey.advance_to(edit self, day: Day) {
