@@ -4,10 +4,10 @@ import io
 import printf
 import time
 import ./check_report
-import ./findings { Findings }
+import ./findings { Findings, is_sound }
 import ./group_report
 import ./load { Files, Refused, load }
-import ./period { Period, end_of_time, start_of_time }
+import ./period { Day, Period, end_of_time, start_of_time }
 import ./register { CompanyId, Register }
 import ./sheet { Sheet }
 import ./survey { Survey }
@@ -61,21 +61,45 @@ fn read_register(folder: Path) -> Register {
 }
 
 fn find_company(register: Register, code: Str) -> CompanyId {
+  claim succeeds == register.companies.any(company => company.code == code)
+  claim if succeeds { register.companies[result].code == code }
+
   register.companies.find_where(company => company.code == code)
     else fail Refused { complaints: ["\"{code}\" isn't listed in {Sheet.companies.file_name()}"] }
 }
 
 fn survey_on(register: Register, options: OneDay) -> Survey {
+  claim if succeeds {
+    identical(result.register, register)
+      and register.companies[result.parent].code == options.parent
+      and result.day == options.on.day_number()
+  }
+
   Survey(register, find_company(register, options.parent), options.on.day_number())
 }
 
-fn check(register: Register, options: Days) -> Outcome {
-  window = Period {
-    first: options.from?.day_number() else start_of_time,
-    last: options.to?.day_number() else end_of_time,
+fn Days.window(self) -> Period {
+  claim every day: Day {
+    is_early = @from is some(first) and day < first.day_number()
+    is_late = @to is some(last) and day > last.day_number()
+    result.covers(day) == not (is_early or is_late)
   }
 
-  findings = Findings(register, find_company(register, options.parent), window)
+  Period { first: @from?.day_number() else start_of_time, last: @to?.day_number() else end_of_time }
+}
+
+fn check(register: Register, options: Days) -> Outcome {
+  claim succeeds == register.companies.any(company => company.code == options.parent)
+  claim if succeeds {
+    result.exit_code
+      == if is_sound(register, find_company(register, options.parent), options.window()) {
+        0
+      } else {
+        1
+      }
+  }
+
+  findings = Findings(register, find_company(register, options.parent), options.window())
   exit_code: u8 = if findings.count() > 0 { exit_findings } else { 0 }
   Outcome { report: check_report.write(register, findings), exit_code }
 }
