@@ -1,8 +1,10 @@
 // The rows behind a count of votes, and behind the control of the companies that cast them.
-import ./ballot { ClassInIssue, Stake }
+import ./ballot { ClassInIssue, Stake, stakes_on, total_on }
+import ./control { pooled_before }
 import ./register { CompanyId }
+import ./standing { group_votes }
 import ./survey { Survey }
-import ./threshold { Votes }
+import ./threshold { Votes, reaches }
 
 // A stake is `later` if its company was already controlled by the time that its holder was.
 pub table Role | is_counted: Bool {
@@ -25,17 +27,49 @@ pub data Count {
   overallocated_classes: List<Size>,
 }
 
+// Whether a count has the register's total, and only stakes that the register has on that day.
+spec fn Count.is_from(self, survey: Survey, id: CompanyId) -> Bool {
+  company = survey.register.companies.get(id) else return false
+  @company == id
+    and @total == total_on(company, id, survey.day)
+    and @entries.all(entry => stakes_on(company, id, survey.day).has(entry.stake))
+}
+
+// Whether the stakes that are listed with no reservation are enough for control, and are all held
+// by companies that joined earlier.
+spec fn Count.establishes_control(self, survey: Survey) -> Bool {
+  votes = @entries.sum(entry => if entry.role == :pooled { entry.stake.votes } else { 0 })
+  reaches(survey.register.scale.control.threshold, votes, @total)
+    and @entries.all(entry => entry.role != :pooled or survey.group.rests_on(@company, entry.stake))
+}
+
 // Counts all of the group's votes in a company.
 pub fn full_count(survey: Survey, company: CompanyId) -> Count {
+  claim result.is_from(survey, company)
+  claim result.votes == group_votes(survey.register, survey.parent, survey.day, company)
+  claim if survey.group.has(company) and company != survey.parent {
+    result.establishes_control(survey)
+  }
+
   entries = survey.ballots[company].stakes.filter_map(stake => {
     Entry { stake, role: try role(survey, company, stake) }
   })
+
+  prove if survey.group.rounds[company] is some(round) {
+    entries.sum(entry => if entry.role == :pooled { entry.stake.votes } else { 0 })
+      == pooled_before(survey.group, survey.ballots[company].stakes, round)
+  }
 
   count_of(survey, company, entries)
 }
 
 // Counts only the votes that establish control of a member.
 pub fn founding_count(survey: Survey, member: CompanyId) -> Count {
+  claim result.is_from(survey, member)
+  claim if survey.group.has(member) and member != survey.parent {
+    result.establishes_control(survey)
+  }
+
   stakes = survey.ballots[member].stakes.filter(stake => survey.group.rests_on(member, stake))
   count_of(survey, member, stakes.map(stake => Entry { stake, role: :pooled }))
 }
@@ -66,12 +100,56 @@ fn role(survey: Survey, company: CompanyId, stake: Stake) -> Role? {
   if holder.declaration_on(survey.day)?.status is not none { :outside } else { none }
 }
 
+// Whether a company's count, or a link's part in it, depends on this stake's holder being inside.
+spec fn is_relied_on(survey: Survey, company: CompanyId, link: CompanyId, stake: Stake) -> Bool {
+  if link == company {
+    survey.group.has(stake.holding.holder)
+  } else {
+    survey.group.rests_on(link, stake)
+  }
+}
+
+// Whether every holder that a link relies on is the parent or is among these links.
+spec fn is_traced(survey: Survey, company: CompanyId, link: CompanyId, links: [CompanyId]) -> Bool {
+  link < survey.ballots.size and every stake in survey.ballots[link].stakes {
+    if is_relied_on(survey, company, link, stake) {
+      stake.holding.holder == survey.parent or links.has(stake.holding.holder)
+    }
+  }
+}
+
 // Returns the members that link a company's counted holders back to the parent, nearest first.
 pub fn chain(survey: Survey, company: CompanyId) -> List<CompanyId> {
+  claim every link in result {
+    survey.group.has(link) and link != survey.parent and link != company
+  }
+
+  // The chain never stops short of the parent.
+  claim every link in [company] + result { is_traced(survey, company, link, [company] + result) }
+
   var links: List<CompanyId> = [company]
   var seen = Set.of([company, survey.parent]), next = 0
   while links.get(next) is some(link) {
-    for stake in survey.ballots[link].stakes {
+    invariant 0 <= next <= links.size and links.size > 0 and links[0] == company
+    invariant every id: CompanyId { seen.has(id) == (id == survey.parent or links.has(id)) }
+    invariant every at in 1..links.size {
+      survey.group.has(links[at]) and links[at] != survey.parent and links[at] != company
+    }
+
+    invariant every at in 0..next { is_traced(survey, company, links[at], links) }
+
+    spec before = links
+    for done, stake in survey.ballots[link].stakes {
+      invariant before.is_prefix_of(links)
+      invariant every id: CompanyId { seen.has(id) == (id == survey.parent or links.has(id)) }
+      invariant every at in 1..links.size {
+        survey.group.has(links[at]) and links[at] != survey.parent and links[at] != company
+      }
+
+      invariant every earlier in survey.ballots[link].stakes[..done] {
+        if is_relied_on(survey, company, link, earlier) { seen.has(earlier.holding.holder) }
+      }
+
       holder = stake.holding.holder
       is_needed = if link == company {
         survey.group.has(holder)
@@ -88,5 +166,6 @@ pub fn chain(survey: Survey, company: CompanyId) -> List<CompanyId> {
     next += 1
   }
 
+  prove links == [company] + links[1..]
   copy links[1..]
 }
