@@ -103,7 +103,7 @@ fn Group.next_round(self, ballots: [Ballot], control: Threshold, round: Size) ->
   Group { rounds }
 }
 
-spec fn votes_from_outside(circle: [CompanyId], stakes: [Stake]) -> Int {
+pub spec fn votes_from_outside(circle: [CompanyId], stakes: [Stake]) -> Int {
   stakes.sum(stake => if circle.has(stake.holding.holder) { 0 } else { stake.votes })
 }
 

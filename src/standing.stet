@@ -1,7 +1,7 @@
 // Where a company stands on one day, defined from the register alone. Nothing here runs: it's what
 // the claims about the group and the findings are measured against.
 import ./ballot { Ballot, Stake, stakes_on, total_on }
-import ./control { Group, is_complete, is_founded, pooled, pooled_before }
+import ./control { Group, is_complete, is_founded, pooled, pooled_before, votes_from_outside }
 import ./period { Day }
 import ./register { CompanyId, Register }
 import ./threshold { reaches }
@@ -67,4 +67,40 @@ pub spec fn is_grown(
   group.has(parent) == company.exists_on(day)
     and is_founded(group, ballots, parent, control)
     and is_complete(group, ballots, control)
+}
+
+// A slip in these definitions would pass into every claim that uses them. So the two lemmas below
+// say what they must never allow.
+pub proof fn the_dissolved_stay_outside(
+  register: Register,
+  parent: CompanyId,
+  day: Day,
+  id: CompanyId,
+) {
+  require id < register.companies.size and not register.companies[id].exists_on(day)
+  claim not is_inside(register, parent, day, id) and status_on(register, parent, day, id) is none
+}
+
+// Companies that fall short of control even with every vote that's held outside them aren't inside.
+pub proof fn circles_stay_outside(
+  register: Register,
+  parent: CompanyId,
+  day: Day,
+  circle: [CompanyId],
+) {
+  require not circle.has(parent) and needs_its_own_votes(circle, register, day)
+  claim every id in circle { not is_inside(register, parent, day, id) }
+
+  prove every id in circle, steps: Size { not is_reached(register, parent, day, id, steps) } by {
+    circle_is_not_reached(register, parent, day, circle, steps)
+  }
+}
+
+spec fn needs_its_own_votes(circle: [CompanyId], register: Register, day: Day) -> Bool {
+  every id, company in register.companies {
+    if circle.has(id) {
+      votes = votes_from_outside(circle, stakes_on(company, id, day))
+      not reaches(register.scale.control.threshold, votes, total_on(company, id, day))
+    }
+  }
 }

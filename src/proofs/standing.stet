@@ -96,3 +96,22 @@ spec fn votes_reached(
     if is_reached(register, parent, day, stake.holding.holder, steps) { stake.votes } else { 0 }
   })
 }
+
+proof fn circle_is_not_reached(
+  register: Register,
+  parent: CompanyId,
+  day: Day,
+  circle: [CompanyId],
+  steps: Int,
+) {
+  require steps >= 0 and not circle.has(parent) and needs_its_own_votes(circle, register, day)
+  claim every id in circle { not is_reached(register, parent, day, id, steps) }
+  decreases steps
+
+  if steps == 0 { return }
+  circle_is_not_reached(register, parent, day, circle, steps - 1)
+  prove every id, company in register.companies {
+    stakes = stakes_on(company, id, day)
+    votes_reached(stakes, register, parent, day, steps - 1) <= votes_from_outside(circle, stakes)
+  }
+}
