@@ -102,12 +102,7 @@ pub fn Ballot.new(company: Company, id: CompanyId, day: Day) -> Ballot {
 
   var ballot = Ballot {}
   if not company.exists_on(day) { return ballot }
-  for at, class in company.classes {
-    invariant ballot.stakes == stakes_in(company.classes, at, id, day)
-
-    ballot.add_class(class, at, id, day)
-  }
-
+  for at, class in company.classes { ballot.add_class(class, at, id, day) }
   ballot
 }
 
@@ -133,7 +128,6 @@ fn Ballot.add_class(edit self, class: ShareClass, at: Size, issuer: CompanyId, d
 
   var own_shares: i128 = 0
   for done, holding in class.holdings {
-    invariant @stakes == old @stakes + stakes_among(class.holdings[..done], at, issue, issuer, day)
     invariant own_shares == shares_held(class.holdings[..done], issuer, day)
     invariant every holder: CompanyId {
       shares = if holder == issuer { 0 } else { shares_held(class.holdings[..done], holder, day) }
@@ -182,9 +176,6 @@ proof fn same_rows_same_class(class: ShareClass, at: Size, id: CompanyId, day: D
   require class.is_same_on(day, other)
   claim class_stakes(class, at, id, day) == class_stakes(class, at, id, other)
   claim votes_outstanding(class, id, day) == votes_outstanding(class, id, other)
-
-  prove class.issue_on(day) == class.issue_on(other)
-  prove shares_held(class.holdings, id, day) == shares_held(class.holdings, id, other)
 
   if class.issue_on(day) is some(issue) {
     same_rows_same_stakes(class.holdings, at, issue, id, day, other)

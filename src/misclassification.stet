@@ -110,10 +110,7 @@ pub fn find(register: Register, parent: CompanyId, window: Period) -> List<Miscl
 
       spec before = by_company[company]
       proof span_is_uniform(survey, company, span)
-      mismatch = find_mismatch(survey, company) else {
-        proof history_skips(before, register, parent, company, window.first, span)
-        continue
-      }
+      mismatch = find_mismatch(survey, company) else continue
 
       edit history = by_company[company]
       extend_history(edit history, company, mismatch, span)

@@ -46,8 +46,6 @@ pub fn find(register: Register, window: Period) -> List<Overallocation> {
 
   var found = List<Overallocation>()
   for id, company in register.companies {
-    invariant is_done_before(found, register, window, id, 0)
-
     for at, class in company.classes {
       invariant is_done_before(found, register, window, id, at)
 

@@ -1,5 +1,5 @@
 // The office's statuses, each with the share of the votes that earns it.
-import ./threshold { Threshold, Votes, easier_is_met, reaches, strictness_is_an_order }
+import ./threshold { Threshold, Votes, reaches, strictness_is_an_order }
 
 // `wording` is the threshold as the office wrote it.
 pub data Status { name: Text, threshold: Threshold, wording: Text, is_control: Bool, row: Int }
@@ -24,13 +24,12 @@ pub type ScaleError =
 pub fn Scale.new(listed: [Status]) -> Scale {
   claim if succeeds { is_permutation(result.statuses, listed) }
 
+  // The sort is only known to work if its comparison is a valid one.
   prove every a in listed, b in listed, c in listed {
     not (a.threshold.is_stricter_than(b.threshold) and b.threshold.is_stricter_than(a.threshold))
       and (not a.threshold.is_stricter_than(c.threshold)
         or a.threshold.is_stricter_than(b.threshold)
         or b.threshold.is_stricter_than(c.threshold))
-  } by {
-    strictness_is_an_order(a.threshold, b.threshold, c.threshold)
   }
 
   var statuses = copy listed
@@ -80,14 +79,6 @@ pub fn Scale.earned(self, votes: Votes, total: Votes) -> Size? {
   // The status means control just when the votes give it.
   claim (result is some(at) and @statuses[at].is_control)
     == reaches(@control.threshold, votes, total)
-
-  prove every status in @statuses {
-    if status.is_control and reaches(status.threshold, votes, total) {
-      reaches(@control.threshold, votes, total)
-    }
-  } by {
-    easier_is_met(status.threshold, @control.threshold, votes, total)
-  }
 
   @statuses.find_where(status => status.threshold.is_met(votes, total))
 }

@@ -56,6 +56,7 @@ pub spec fn reports(
   })
 }
 
+// Whether `found` has just the stale stakes in the classes that come before this one.
 spec fn is_done_before(
   found: [StaleStake],
   register: Register,
@@ -79,8 +80,6 @@ pub fn find(register: Register, window: Period) -> List<StaleStake> {
 
   var found = List<StaleStake>()
   for id, company in register.companies {
-    invariant is_done_before(found, register, window, id, 0)
-
     for at, class in company.classes {
       invariant is_done_before(found, register, window, id, at)
 
@@ -108,16 +107,7 @@ fn find_in_class(
   }
 
   var found = List<StaleStake>()
-  for done, holding in holdings {
-    invariant every other_id: CompanyId, other_at: Size, other: Holding, party: CompanyId, day: Day {
-      reports(found, other_id, other_at, other, party, day)
-        == (other_id == id
-          and other_at == at
-          and window.covers(day)
-          and holdings[..done].has(other)
-          and outlasts(register, id, other, party, day))
-    }
-
+  for holding in holdings {
     parties: List<CompanyId> = if holding.holder == id { [id] } else { [holding.holder, id] }
     for party in parties {
       period = stale_period(holding, register.companies[party], window) else continue

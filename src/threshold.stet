@@ -58,7 +58,8 @@ pub fn Threshold.is_stricter_than(self, other: Threshold) -> Bool {
   own > others or (own == others and other.is_inclusive and not @is_inclusive)
 }
 
-// Votes that meet one threshold also meet any that isn't stricter.
+// Votes that meet one threshold also meet any that isn't stricter. This checks `is_stricter_than`,
+// which the scale's code and its claims share.
 pub proof fn easier_is_met(met: Threshold, easier: Threshold, votes: Int, total: Int) {
   require not easier.is_stricter_than(met) and reaches(met, votes, total)
   claim reaches(easier, votes, total)

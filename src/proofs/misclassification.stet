@@ -40,25 +40,7 @@ proof fn span_is_uniform(survey: Survey, id: CompanyId, span: Period) {
     }
   } by {
     standings_last(survey, day)
-    prove survey.register.companies[id].declaration_on(day)
-      == survey.register.companies[id].declaration_on(survey.day)
   }
-}
-
-proof fn history_skips(
-  history: [Misclassification],
-  register: Register,
-  parent: CompanyId,
-  id: CompanyId,
-  first: Day,
-  span: Period,
-) {
-  require is_history(history, register, parent, id, first, span.first)
-  require every day: Day {
-    if span.covers(day) { not is_misclassified(register, parent, day, id) }
-  }
-
-  claim is_history(history, register, parent, id, first, span.last + 1)
 }
 
 // Whether `after` is `before` with this span added, as a new finding or as more days of the last.
@@ -101,11 +83,4 @@ proof fn history_grows(
 
   require is_extended(before, after, id, mismatch, span)
   claim is_history(after, register, parent, id, first, span.last + 1)
-
-  prove every day: Day {
-    reports(after, id, day) == (reports(before, id, day) or span.covers(day))
-  }
-
-  prove after[after.size - 1].is_true(register, parent)
-  prove are_in_order(after)
 }

@@ -23,7 +23,6 @@ pub proof fn grown_group_is_right(
   } by {
     if group.rounds.get(id) is some(some(round)) {
       members_are_reached(group, ballots, register, parent, day, round)
-      prove is_reached(register, parent, day, id, round)
     }
   }
 }
@@ -46,6 +45,9 @@ proof fn reached_are_members(
 
   if steps == 0 { return }
   reached_are_members(group, ballots, register, parent, day, steps - 1)
+
+  // So the group has all the votes that the next step uses, and leaves out nobody that they
+  // control.
   prove every ballot in ballots {
     votes_reached(ballot.stakes, register, parent, day, steps - 1) <= pooled(group, ballot.stakes)
   }
