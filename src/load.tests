@@ -49,6 +49,22 @@ test "two rows can't say different things about the same day" {
   expect complaints(:statuses, "OF,none,2023-07-01,").is_empty()
 }
 
+test "a row is compared with every earlier one, and not just the latest" {
+  expect complaints(:classes, "HF,preferred,0,1,2021-01-01,2021-01-01")
+    == ["classes.csv row 10: row 7 also gives this class's total on 2021-01-01"]
+  expect complaints(:statuses, "OF,none,2023-07-01,\nOF,none,2021-01-01,2021-01-01")
+    == ["statuses.csv row 9: row 7 also gives this company's status on 2021-01-01"]
+}
+
+test "a class or a status must match in case too" {
+  expect complaints(:holdings, "NP,MS,Ordinary,1,2020-01-01,")
+    == [`holdings.csv row 15: class is "Ordinary", but must be listed for MS in classes.csv`]
+  status = each("Associate", "None")
+  expect complaints(:statuses, "NP,{status},2020-01-01,") == [
+    "statuses.csv row 8: status is \"{status}\", but must be \"none\" or listed in thresholds.csv",
+  ]
+}
+
 test "thresholds have to make sense, alone and together" {
   expect complaints(
     :thresholds,

@@ -342,6 +342,27 @@ test "bad input is refused with exit code 2, and no report" with scenarios {
   })
 }
 
+test "check names every bad row, and a cell can't forge a complaint" with scenarios {
+  with_example(() => {
+    bad_rows = "MT,AL,ordinary,1,2020-01-01,open\n\"X\nY\",AL,ordinary,1,2020-01-01,"
+    write_file("r/holdings.csv", samples.example().holdings + bad_rows)
+    expect run_command("check r --parent MT") == refuses("""
+      holdings.csv row 15: to is "open", but must be a date such as 2026-03-31
+      ownership: holdings.csv row 16: holder is "X\u{fffd}Y", but must be listed in companies.csv
+      """)
+  })
+}
+
+test "a file that isn't UTF-8 refuses the register, whichever it is" with scenarios {
+  with_example(() => {
+    path = "r/{each(Sheet.all).file_name()}"
+    write_file(path, [u8(0xff)])
+    checked = run_command("check r --parent MT")
+    expect checked.exit_code == 2 and checked.stdout == ""
+    expect checked.stderr.starts_with("ownership: {path}: ")
+  })
+}
+
 test "a reader that goes away ends the tool with 141" with scenarios {
   with_example(() => {
     process = start_command("group r --parent MT --on 2023-07-01")

@@ -32,5 +32,18 @@ expect_text out 'Alder Logistics (AL) is not controlled'
 expect_exit 2 "$PROGRAM" group missing --parent MT --on 2024-01-01
 expect_text err 'no such file or folder'
 
+for sheet in companies thresholds classes holdings statuses; do
+  mv "example/$sheet.csv" aside.csv
+  expect_exit 2 "$PROGRAM" check example --parent MT
+  expect_text err "$sheet.csv: no such file or folder"
+  mv aside.csv "example/$sheet.csv"
+done
+
+# A report that couldn't be written is neither a pass nor a finding. Not every system has /dev/full.
+if [ -c /dev/full ]; then
+  expect_exit 3 sh -c '"$PROGRAM" check example --parent MT > /dev/full'
+  expect_text err 'the report is incomplete'
+fi
+
 expect_exit 0 "$PROGRAM" --help
 expect_text out usage
