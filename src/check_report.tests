@@ -32,6 +32,25 @@ test "the report says just what the model does about each day, row for row" {
   }
 }
 
+test "a finding has no line about days outside it" {
+  for seed in 0..seeds {
+    for section in report_on(World.random(u64(seed))).split_text("\n\n") {
+      lines = section.lines()
+      (_, days) = printed.cut_days(lines[0]) else continue
+      for line in lines[1..] {
+        (_, own) = printed.cut_days(line) else continue
+
+        // A holding is printed with all of its own days.
+        if line.starts_with("    holdings.csv") {
+          expect own.first <= days.last and days.first <= own.last
+        } else {
+          expect days.first <= own.first and own.last <= days.last
+        }
+      }
+    }
+  }
+}
+
 // Returns the rows of holdings.csv that are printed with votes, and with no reservation.
 fn rows_relied_on(paragraphs: [Text]) -> Set<Int> {
   Set.of(paragraphs.join("\n").lines().filter_map(line => {

@@ -309,7 +309,8 @@ test "explain traces control to the parent, or shows what wasn't counted" with s
       == prints("On 2023-06-30, Marlowe Trading (MT) is the parent.")
     expect run_command("explain r OF --parent MT --on 2023-07-01").stdout
       .contains("no longer exists")
-    expect run_command("explain r NP --parent MT --on 2023-07-01").stdout.contains("0 of 0 votes")
+    expect run_command("explain r NP --parent MT --on 2023-07-01").stdout
+      .contains("0 of 0 votes (none are outstanding)")
   })
 }
 
@@ -318,6 +319,8 @@ test "control that rests on overallocated shares carries a warning" with scenari
     write_file("r/holdings.csv", samples.example().holdings + "MT,AL,ordinary,40,2020-01-01,")
     warning = "Warning: its ordinary shares are overallocated, so this count may be wrong."
     expect run_command("explain r BW --parent MT --on 2023-07-01").stdout.ends_with("{warning}\n")
+    expect run_command("explain r AL --parent MT --on 2023-07-01").stdout
+      .contains("140 of 100 votes (140%)")
   })
 }
 

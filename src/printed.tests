@@ -5,7 +5,7 @@ import ./model { Days, last_day }
 fn day_of(date: Str) -> Int? { (try (try date.strip_prefix("1970-01-")).to_int()) - 1 }
 
 // Returns a line without the days that it ends with, and those days.
-fn cut_days(line: Str) -> (Text, Days)? {
+pub fn cut_days(line: Str) -> (Text, Days)? {
   (size, first, last) = match line.words().list().last_items(4) {
     ["from", start, "to", end] => (" from {start} to {end}".size, day_of(start), day_of(end))
     [_, "from", start, "onward"] => (" from {start} onward".size, day_of(start), some(last_day))
