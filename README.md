@@ -55,21 +55,46 @@ meet the lowest threshold that has `yes` under `control`. NOTES.md has the finer
 
 ## What's proved, and what's tested
 
-Proved, for any records once they've been read:
-- A company's votes on a day are its shares times their class's votes, exactly. Those that it holds
-  in itself count for nobody, and are left out of its total.
-- Given those votes, each company in the group is controlled by members that joined before it, and
-  no company that the group could control is left out. Thresholds are compared without rounding.
-- Companies that could only be controlled through one another's votes all stay outside.
-- The stakes that a company's control is taken to rest on meet the threshold by themselves.
-- The days found for a class are exactly those on which its holdings exceed its issued total. The
-  days found for a holding are exactly those on which it outlasts a given dissolved company.
+The proofs begin once the files have been read, and end before the report is worded. They hold for
+any records, parent and days, and src/standing.stet defines control and status for them.
 
-Only tested: reading the files, finding a class's issued total for a day, ranking the statuses and
-comparing them with the declared ones, carrying counts forward from day to day, following the chain
-of holdings back to the parent, and collecting and printing the findings. The findings are compared
-with a plain day-by-day model on random registers, where the holdings that a finding lists must also
-be enough to establish it. Array bounds and overflow are checked at run time.
+Proved:
+- A company's votes on a day are its shares times their class's votes, exactly. Those that it holds
+  in itself count for nobody, and are left out of its total. Thresholds are compared without
+  rounding.
+- The group on a day is exactly the companies that control reaches from the parent, by that day's
+  rows and the office's threshold. That holds when `check` carries counts on from earlier days.
+- Companies that could only be controlled through one another's votes all stay outside, and so does
+  a dissolved company.
+- The status found is the strictest that the group's votes meet. It's one that means control just
+  when the company is controlled.
+- The findings have every misclassified company, overallocated class and stale stake, on exactly the
+  days that it's wrong within `--from` and `--to`, and nothing else.
+- A misclassification has the right declaring row, status and control for all of its days. No two
+  for one company overlap, or could have been joined.
+- The check's verdict is 0 if nothing is wrong on those days, and otherwise 1.
+- The list of members has each controlled company once, after those that its control rests on.
+- A count of votes on one day has only that day's holdings. For a controlled company, those that
+  control is said to rest on are enough by themselves, and their holders joined the group before it.
+  The chain from a company has every member that its count relies on, back to the parent.
+
+Only tested:
+- Reading the files, and refusing bad ones. One part is proved: a row's period has the dates in its
+  cells, and only a blank `to` stands for "onward".
+- Whether a row stands or a company exists on a day, which issued total and declaration apply, and
+  how many shares of a class are held. The proofs take these short definitions from the code.
+- Gathering each day's counts and chain into a misclassification, and a count's lines on issued
+  totals, own shares, outside holders and overallocation.
+- The totals and rows under an overallocation, and that an overallocation or a stale stake is one
+  finding for each unbroken run of days.
+- Running the right command, all of the wording, printing it, and exiting with the verdict.
+
+The tests compare the findings, and where each begins and ends, with a plain day-by-day model on
+random registers. They also read back the text of all three reports, and compare it with the model
+row for row. The rows that `check` prints under a finding of control must be enough by themselves.
+
+Array bounds and overflow are checked at run time. It isn't proved that a run ends, or that it never
+stops at one of those checks.
 
 Checking 1,000 companies with 20,000 holdings over 25 years takes about 2 seconds. It takes about 20
 if a hundred of them, deep in the group, are misclassified throughout.
