@@ -3,9 +3,9 @@
 import datetime
 import os
 import random
+import resource
 import subprocess
 import sys
-import time
 
 START = datetime.date(2000, 1, 1)
 DAYS = 9000
@@ -53,24 +53,37 @@ def web(count):
     return rows
 
 
+def processor_time():
+    usage = resource.getrusage(resource.RUSAGE_CHILDREN)
+    return usage.ru_utime + usage.ru_stime
+
+
 def run(arguments, exit_code, expected):
-    started = time.monotonic()
+    """Returns the processor time that the run took, which a busy machine hardly changes."""
+    started = processor_time()
     done = subprocess.run(
         [os.environ["PROGRAM"], *arguments.split(), "--parent", "C0"], capture_output=True
     )
-    print(f"{arguments}: {time.monotonic() - started:.1f} s, {len(done.stdout):,} bytes")
+    seconds = processor_time() - started
+    print(f"{arguments}: {seconds:.1f} s, {len(done.stdout):,} bytes")
     if done.returncode != exit_code or expected.encode() not in done.stdout:
         sys.exit(f"expected {expected!r}, got {done.returncode}: {done.stdout[-300:]} {done.stderr}")
+    return seconds
 
 
 # 1,000 companies and 20,000 holdings, with a change on most days of 25 years.
 write_register("sound", 1000, web(1000), range(1, 1000))
-run("check sound", 0, "Checked 1,001 companies and 19,980 holdings: no findings.")
+unit = run("check sound", 0, "Checked 1,001 companies and 19,980 holdings: no findings.")
 run("group sound --on 2020-01-01", 0, "controls 999 companies")
 
 # The same, with one company in fifty undeclared for the whole time.
 write_register("undeclared", 1000, web(1000), [i for i in range(1, 1000) if i % 50])
 run("check undeclared", 1, "19 findings (19 misclassified, 0 overallocated, 0 stale)")
+
+# A group of under a third the size, whose statuses haven't been entered yet.
+write_register("unentered", 300, web(300), [])
+if run("check unentered", 1, "299 findings (299 misclassified") > 4 * unit:
+    sys.exit("300 undeclared companies took over four times as long as 1,000 sound ones")
 
 # A single chain, 500 deep, that runs against the order of the rows.
 rng = random.Random(2)
