@@ -15,8 +15,10 @@ def date(day):
     return (START + datetime.timedelta(day)).isoformat()
 
 
-def write_register(folder, count, holdings, statuses):
-    """Company C0 is the parent, X is an outsider, and each company has issued 1,000 shares."""
+def write_register(folder, count, holdings, statuses, **replaced):
+    """Company C0 is the parent, X is an outsider, and each company has issued 1,000 shares.
+
+    The rows of any sheet can be replaced, by its name with `_rows` added."""
     sheets = {
         "companies": ["company,name,dissolved", "X,,"] + [f"C{i},," for i in range(count)],
         "thresholds": ["status,votes,control", "subsidiary,more than 50%,yes"],
@@ -28,7 +30,7 @@ def write_register(folder, count, holdings, statuses):
     os.makedirs(folder, exist_ok=True)
     for name, rows in sheets.items():
         with open(f"{folder}/{name}.csv", "w") as file:
-            file.write("\n".join(rows) + "\n")
+            file.write("\n".join(rows[:1] + replaced.get(f"{name}_rows", rows[1:])) + "\n")
 
 
 def traded_stake(rng, holder, company, low, high, trades):
@@ -53,13 +55,46 @@ def web(count):
     return rows
 
 
+def tiers(count, width):
+    """Three companies from the tier above control each company, and now and then one is replaced."""
+    rng = random.Random(3)
+    rows = []
+    for i in range(1, count):
+        start = (i - 1) // width * width + 1
+        above = range(start - width, start) if start > 1 else [0]
+        for _ in range(3):
+            rows += [f"C{rng.choice(above)}{row}" for row in traded_stake(rng, "", i, 200, 300, 3)]
+    return rows
+
+
+def faults(rng, count):
+    """Ways to get most of a register wrong, each as the rows that replace the sound ones."""
+    members = range(1, count)
+    yield "late", {
+        "statuses_rows": [f"C{i},subsidiary,{date(rng.randrange(DAYS // 2, DAYS))}," for i in members]
+    }
+    yield "lapsing", {
+        "statuses_rows": [
+            f"C{i},subsidiary,{date(day)},{date(day + rng.randrange(100))}"
+            for i in members
+            for day in range(0, DAYS, 2000)
+        ]
+    }
+    yield "overallocated", {
+        "classes_rows": [f"C{i},A,1,{rng.randint(1, 500)},{date(0)}," for i in range(count)]
+    }
+    yield "dissolved", {
+        "companies_rows": ["X,,", "C0,,"] + [f"C{i},,{date(rng.randrange(DAYS))}" for i in members]
+    }
+
+
 def processor_time():
     usage = resource.getrusage(resource.RUSAGE_CHILDREN)
     return usage.ru_utime + usage.ru_stime
 
 
 def run(arguments, exit_code, expected):
-    """Returns the processor time that the run took, which a busy machine hardly changes."""
+    """Returns the size of the report, and the processor time, which doesn't count any waiting."""
     started = processor_time()
     done = subprocess.run(
         [os.environ["PROGRAM"], *arguments.split(), "--parent", "C0"], capture_output=True
@@ -68,12 +103,12 @@ def run(arguments, exit_code, expected):
     print(f"{arguments}: {seconds:.1f} s, {len(done.stdout):,} bytes")
     if done.returncode != exit_code or expected.encode() not in done.stdout:
         sys.exit(f"expected {expected!r}, got {done.returncode}: {done.stdout[-300:]} {done.stderr}")
-    return seconds
+    return len(done.stdout), seconds
 
 
 # 1,000 companies and 20,000 holdings, with a change on most days of 25 years.
 write_register("sound", 1000, web(1000), range(1, 1000))
-unit = run("check sound", 0, "Checked 1,001 companies and 19,980 holdings: no findings.")
+_, unit = run("check sound", 0, "Checked 1,001 companies and 19,980 holdings: no findings.")
 run("group sound --on 2020-01-01", 0, "controls 999 companies")
 
 # The same, with one company in fifty undeclared for the whole time.
@@ -82,7 +117,7 @@ run("check undeclared", 1, "19 findings (19 misclassified, 0 overallocated, 0 st
 
 # A group of under a third the size, whose statuses haven't been entered yet.
 write_register("unentered", 300, web(300), [])
-if run("check unentered", 1, "299 findings (299 misclassified") > 4 * unit:
+if run("check unentered", 1, "299 findings (299 misclassified")[1] > 4 * unit:
     sys.exit("300 undeclared companies took over four times as long as 1,000 sound ones")
 
 # A single chain, 500 deep, that runs against the order of the rows.
@@ -93,3 +128,19 @@ for i in range(1, 500):
 write_register("chain", 500, chain, range(2, 500))
 run("check chain", 1, "1 finding (1 misclassified, 0 overallocated, 0 stale)")
 run("explain chain C1 --on 2020-01-01", 0, "C499 is controlled through")
+
+# Whatever is wrong, it may only add the time that it takes to write the findings down. Times are
+# measured against the first register's, so that they mean the same on any machine.
+BYTES_PER_UNIT = 12_000_000
+slow = []
+for shape, count, holdings in [("web", 400, web(400)), ("tiers", 300, tiers(300, 50))]:
+    write_register(shape, count, holdings, range(1, count))
+    _, when_sound = run(f"check {shape}", 0, "no findings")
+    for fault, rows in faults(random.Random(4), count):
+        write_register(f"{shape}-{fault}", count, holdings, range(1, count), **rows)
+        size, seconds = run(f"check {shape}-{fault}", 1, " findings (")
+        allowed = 3 * when_sound + unit * max(size / BYTES_PER_UNIT, 0.5)
+        if seconds > allowed:
+            slow.append(f"{shape}-{fault} took {seconds:.1f} s, but may only take {allowed:.1f}")
+if slow:
+    sys.exit("\n".join(slow))
