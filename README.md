@@ -83,8 +83,9 @@ Only tested:
   cells, and only a blank `to` stands for "onward".
 - Whether a row stands or a company exists on a day, which issued total and declaration apply, and
   how many shares of a class are held. The proofs take these short definitions from the code.
-- Gathering each day's counts and chain into a misclassification, and a count's lines on issued
-  totals, own shares, outside holders and overallocation.
+- Gathering each day's counts and chain into a misclassification, which reuses the day before's
+  chain if none of its counts changed.
+- A count's lines on issued totals, own shares, outside holders and overallocation.
 - The totals and rows under an overallocation, and that an overallocation or a stale stake is one
   finding for each unbroken run of days.
 - Running the right command, all of the wording, printing it, and exiting with the verdict.
@@ -96,5 +97,6 @@ row for row. The rows that `check` prints under a finding of control must be eno
 Array bounds and overflow are checked at run time. It isn't proved that a run ends, or that it never
 stops at one of those checks.
 
-Checking 1,000 companies with 20,000 holdings over 25 years takes about 2 seconds. It takes about 20
-if a hundred of them, deep in the group, are misclassified throughout.
+Checking 1,000 companies with 20,000 holdings over 25 years takes about 2 seconds. If all of them are
+misclassified throughout, it takes about 20 seconds and 750 MB of memory, and the report is 290 MB,
+since each finding lists its whole chain. `--from` and `--to` cut that down.

@@ -1,6 +1,7 @@
 // Finds the days on which a company's declared status isn't the one that the group's votes give it.
 import ./evidence { Count }
-import ./period { Dated, Day, Period, record }
+import ./evidence_log { EvidenceLog }
+import ./period { Dated, Day, Period }
 import ./register { CompanyId, Declaration, Register }
 import ./standing { is_inside, status_on }
 import ./survey { Survey, standings_last, stands_through }
@@ -85,6 +86,7 @@ pub fn find(register: Register, parent: CompanyId, window: Period) -> List<Miscl
 
   var by_company = List.filled(register.companies.size, List<Misclassification>())
   var survey = Survey(register, parent, window.first)
+  var log = EvidenceLog(register.companies.size)
   loop {
     invariant identical(survey.register, register)
       and survey.parent == parent
@@ -114,7 +116,7 @@ pub fn find(register: Register, parent: CompanyId, window: Period) -> List<Miscl
 
       edit history = by_company[company]
       extend_history(edit history, company, mismatch, span)
-      add_evidence(edit history[history.size - 1], survey, span)
+      log.add(survey, company, span)
       proof history_grows(before, history, register, parent, company, window.first, mismatch, span)
     }
 
@@ -137,6 +139,7 @@ pub fn find(register: Register, parent: CompanyId, window: Period) -> List<Miscl
     found.append(history)
   }
 
+  add_evidence(edit found, log)
   found
 }
 
@@ -178,14 +181,17 @@ fn extend_history(
   }
 }
 
-fn add_evidence(edit finding: Misclassification, survey: Survey, span: Period) {
-  claim finding.company == old finding.company
-    and finding.mismatch == old finding.mismatch
-    and finding.period == old finding.period
+fn add_evidence(edit found: List<Misclassification>, log: EvidenceLog) {
+  claim found.size == old found.size
+  claim every at, finding in found {
+    before = (old found)[at]
+    finding.company == before.company
+      and finding.mismatch == before.mismatch
+      and finding.period == before.period
+  }
 
-  record(edit finding.counts, span, evidence.full_count(survey, finding.company))
-  for link in evidence.chain(survey, finding.company) {
-    edit counts = finding.chain.get_or_insert(link, [])
-    record(edit counts, span, evidence.founding_count(survey, link))
+  for edit finding in found {
+    finding.counts = log.counts_during(finding.company, finding.period)
+    finding.chain = log.chain_during(finding.company, finding.period)
   }
 }

@@ -48,6 +48,18 @@ pub fn record<T: Equal + Copy>(edit history: List<Dated<T>>, period: Period, tak
   history.push(Dated { period, value })
 }
 
+// Returns the part of a history that falls within a period.
+pub fn during<T: Copy>(history: [Dated<T>], period: Period) -> List<Dated<T>> {
+  start = history.partition_point(run => run.period.last < period.first)
+  var runs = List<Dated<T>>()
+  for run in history[start..] {
+    both = run.period.overlap(period) else break
+    runs.push(Dated { period: both, value: run.value })
+  }
+
+  runs
+}
+
 pub fn day_text(day: Day) -> Text { "{time.Date.from_day_number(day)}" }
 
 pub fn Period.text(self) -> Text {
@@ -69,4 +81,22 @@ test "a history joins equal values, but not across a gap" {
   }
 
   expect history.map(run => (run.period.first, run.period.last)) == [(0, 1), (2, 2), (4, 4)]
+}
+
+test "part of a history has the runs that touch the period, cut to fit" {
+  history = [(0, 3), (4, 4), (7, 9)].map(((first, last)) => Dated {
+    period: Period { first, last },
+    value: first,
+  })
+
+  (first, last, expected) = each(
+    (2, 8, "0: 2-3, 4: 4-4, 7: 7-8"),
+    (3, 4, "0: 3-3, 4: 4-4"),
+    (5, 6, ""),
+    (9, 20, "7: 9-9"),
+    (10, 20, ""),
+  )
+
+  runs = during(history, Period { first, last })
+  expect runs.map(run => "{run.value}: {run.period.first}-{run.period.last}").join(", ") == expected
 }
