@@ -45,3 +45,14 @@ test "a number is whole, unsigned and in range" {
 
   expect complaints.size == 1 and complaints[0].starts_with("companies.csv row 2: name is ")
 }
+
+test "a row with nothing but spaces or commas is blank, however many cells it has" {
+  blank = each(" ", "\t", ",", ",,,,,,")
+  expect period_complaints("company,status,from,to\nA,x,2026-01-01,\n{blank}\n").is_empty()
+  expect period_complaints("{blank}\ncompany,status,from,to\nA,x,2026-01-01,\n").is_empty()
+}
+
+test "columns that aren't read may share a heading" {
+  heading = each("note,note", "note,Note", " , ")
+  expect period_complaints("company,status,from,to,{heading}\nA,x,2026-01-01,,a,b").is_empty()
+}
