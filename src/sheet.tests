@@ -1,3 +1,5 @@
+import random
+
 fn period_complaints(text: Str) -> List<Text> {
   Sheet.statuses.each_row(text, row => { _ = row.period() })
 }
@@ -55,4 +57,48 @@ test "a row with nothing but spaces or commas is blank, however many cells it ha
 test "columns that aren't read may share a heading" {
   heading = each("note,note", "note,Note", " , ")
   expect period_complaints("company,status,from,to,{heading}\nA,x,2026-01-01,,a,b").is_empty()
+}
+
+fn padded(edit rng: random.Rng, cell: Str) -> Text {
+  spaces: List<Text> = ["", "", " ", "\t", "\u{a0}"]
+  "{spaces[rng.below(spaces.size)]}{cell}{spaces[rng.below(spaces.size)]}"
+}
+
+fn add_blank_rows(edit rng: random.Rng, edit lines: List<Text>) {
+  while rng.below(3) == 0 {
+    var cells = List<Text>()
+    for _ in 0..=rng.below(9) { cells.push(padded(edit rng, "")) }
+    lines.push(cells.join(","))
+  }
+}
+
+test "what a file may have besides its rows changes nothing but their numbers" (seed: u64) {
+  sheet = each(Sheet.all)
+  var rng = random.new(seed)
+  var columns: List<Text> = sheet.columns.words().map(column => "{column}")
+  for _ in 0..rng.below(4) { columns.push("{["", "note", "Note"][rng.below(3)]}") }
+  rng.shuffle(edit columns)
+
+  var lines = List<Text>(), expected = List<Text>()
+  for record in 0..=3 {
+    add_blank_rows(edit rng, edit lines)
+    var cells = List<Text>()
+    for column in columns {
+      cells.push(padded(edit rng, if record == 0 { column } else { "{column}{record}" }))
+    }
+
+    lines.push(cells.join(","))
+    if record == 0 { continue }
+    for column in sheet.columns.words() { expected.push("row {lines.size}: {column}{record}") }
+  }
+
+  add_blank_rows(edit rng, edit lines)
+  text = "{each("", "\u{feff}")}{lines.join(each("\n", "\r\n"))}"
+  var seen = List<Text>()
+  complaints = sheet.each_row(text, row => {
+    for column in sheet.columns.words() { seen.push("row {row.number}: {row.cell(column)}") }
+  })
+
+  expect complaints == []
+  expect seen == expected
 }
