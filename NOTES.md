@@ -41,8 +41,10 @@ The spec is a brief, so these were decided without the owner.
 - One finding covers an unbroken run of days. A misclassification starts anew when the declaring row
   or the status found changes, or the company is dissolved. `--from` and `--to` cut a finding's days.
 - Percentages are only for reading. They're rounded down to two places, and then say "just over".
-- Row numbers are a spreadsheet's, so the heading is row 1. Blank rows are skipped.
-- Codes, classes and statuses must match exactly, in case too. Spaces around a cell are dropped.
+- Row numbers are a spreadsheet's, so they count the heading. Blank rows are skipped, even above it.
+  Any other row must have as many cells as the heading. A column that's read may only appear once.
+- Codes, classes and statuses must match exactly, in case too. Spaces around a cell are dropped,
+  but a space outside a cell's quotes isn't valid CSV, and is refused.
 - A register is refused if it names an unlisted company, class or status, lists a company or a status
   twice, or gives two issued totals for a class, or two statuses for a company, on the same day.
 - Thresholds are refused if two are equal, none means control, one that doesn't mean control is above

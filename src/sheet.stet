@@ -24,18 +24,29 @@ pub type Row { pub readonly number: Int, names: [Text], cells: [Text] }
 pub fn Sheet.each_row(self, text: Str, handle: fn(Row) fails BadRow) -> List<Text> {
   var complaints = List<Text>()
   {
-    var reader = csv.named_reader(text, ',')
-    reader.rename_columns(name => unicode.trim(name).lower_ascii())
+    // csv.named_reader would refuse a blank row of the wrong width, and spare columns of one name.
+    var reader = csv.reader(text, ',')
+    names: List<Text> = if next_filled_row(edit reader) {
+      reader.row.map(name => unicode.trim(name).lower_ascii())
+    } else {
+      []
+    }
+
     for column in @columns.words() {
-      if not reader.names.has(column) {
-        complaints.push("{@file_name()}: there is no column called \"{column}\"")
+      match names.count(name => name == column) {
+        0 => complaints.push("{@file_name()}: there is no column called \"{column}\"")
+        1 => {}
+        else => fail csv.ParseError { line: reader.line, kind: :duplicate_column }
       }
     }
 
     if not complaints.is_empty() { return complaints }
-    while reader.next() {
-      if reader.row.all(cell => unicode.trim(cell).is_empty()) { continue }
-      row = Row { number: reader.row_number, names: reader.names, cells: reader.row }
+    while next_filled_row(edit reader) {
+      if reader.row.size != names.size {
+        fail csv.ParseError { line: reader.line, kind: :wrong_cell_count }
+      }
+
+      row = Row { number: reader.row_number, names, cells: reader.row }
       handle(row) catch e { complaints.push("{@place(row.number)}: {e.message}") }
     }
   } catch e {
@@ -43,6 +54,15 @@ pub fn Sheet.each_row(self, text: Str, handle: fn(Row) fails BadRow) -> List<Tex
   }
 
   complaints
+}
+
+// Reads the next row that isn't blank, or returns false if there's none.
+fn next_filled_row(edit reader: csv.Reader) -> Bool {
+  while reader.next() {
+    if reader.row.any(cell => not unicode.trim(cell).is_empty()) { return true }
+  }
+
+  false
 }
 
 // Returns a cell that may be blank.
