@@ -74,9 +74,10 @@ Proved:
   for one company overlap, or could have been joined.
 - The check's verdict is 0 if nothing is wrong on those days, and otherwise 1.
 - The list of members has each controlled company once, after those that its control rests on.
-- A count of votes on one day has only that day's holdings. For a controlled company, those that
-  control is said to rest on are enough by themselves, and their holders joined the group before it.
-  The chain from a company has every member that its count relies on, back to the parent.
+- A count of votes on one day has only that day's holdings, none of them twice, and its votes are
+  the sum of those that it counts. For a controlled company, those that control is said to rest on
+  are enough by themselves, and their holders joined the group before it.
+- The chain from a company has every member that its count relies on, back to the parent.
 
 Only tested:
 - Reading the files, and refusing bad ones. One part is proved: a row's period has the dates in its

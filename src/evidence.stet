@@ -27,12 +27,18 @@ pub data Count {
   overallocated_classes: List<Size>,
 }
 
-// Whether a count has the register's total, and only stakes that the register has on that day.
+// Whether a count has the register's total, and only stakes that the register has on that day. None
+// may be listed twice, and its votes have to be those of the stakes that it counts.
 spec fn Count.is_from(self, survey: Survey, id: CompanyId) -> Bool {
   company = survey.register.companies.get(id) else return false
   @company == id
     and @total == total_on(company, id, survey.day)
     and @entries.all(entry => stakes_on(company, id, survey.day).has(entry.stake))
+    and @votes == @entries.sum(entry => if entry.role.is_counted { entry.stake.votes } else { 0 })
+    and every stake: Stake {
+      @entries.count(entry => entry.stake == stake)
+        <= stakes_on(company, id, survey.day).count(held => held == stake)
+    }
 }
 
 // Whether the stakes that are listed with no reservation are enough for control, and are all held
@@ -58,6 +64,11 @@ pub fn full_count(survey: Survey, company: CompanyId) -> Count {
   prove if survey.group.rounds[company] is some(round) {
     entries.sum(entry => if entry.role == :pooled { entry.stake.votes } else { 0 })
       == pooled_before(survey.group, survey.ballots[company].stakes, round)
+  }
+
+  prove every stake: Stake {
+    entries.count(entry => entry.stake == stake)
+      <= survey.ballots[company].stakes.count(held => held == stake)
   }
 
   count_of(survey, company, entries)
