@@ -3,8 +3,9 @@
 ## Open questions about the spec
 The spec is a brief, so these were decided without the owner.
 - **Is the last day of a row included?** Here it is, and a company still exists on the date of its
-  dissolution. An office that dates the seller's end and the buyer's start on the same day will see
-  one day of overallocation.
+  dissolution. If an office dates the seller's end and the buyer's start on the same day, the shares
+  count twice on that day. So a 30% stake that moves within the group is reported as a day of
+  control, with no warning unless the class is then overallocated.
 - **Do overallocated shares vote?** Nothing says which row is wrong, so they all count as recorded,
   and each count that rests on them carries a warning.
 - **What is a stale stake?** Here it's a holding by a dissolved company, or in one. Age alone
@@ -12,6 +13,15 @@ The spec is a brief, so these were decided without the owner.
 - **Do the shares that a subsidiary holds in its own controller vote?** Here they do, since the spec
   excludes only those that a company holds in itself. They can't establish control, but once control
   stands without them, they count toward a higher status such as "wholly owned".
+- **Is a holding that's entered twice a mistake?** Here the two rows add up, as two purchases on one
+  day would. So 30% entered twice gives control, with no warning unless the class is overallocated.
+  The alternative is to refuse rows that are the same in every column.
+- **May a cell have a line break?** Here it may, as in any CSV file. But in a file that's typed by
+  hand, a lone `"` as a ditto mark on two rows makes them one, and the second holding is silently
+  lost. The alternative is to refuse line breaks, even in names and notes.
+- **Should `group` warn of companies that it leaves out?** Here it doesn't. If a company's issued
+  total has lapsed in classes.csv, it drops out with all that it controls, and only `check` and
+  `explain` say why.
 
 ## Rules that must always hold
 1. A company is controlled exactly when the parent and the companies already inside the group hold
@@ -40,6 +50,7 @@ The spec is a brief, so these were decided without the owner.
   Classes without votes are left out of counts.
 - One finding covers an unbroken run of days. A misclassification starts anew when the declaring row
   or the status found changes, or the company is dissolved. `--from` and `--to` cut a finding's days.
+- A holding whose holder and company are both dissolved is two stale findings, one for each.
 - Percentages are only for reading. They're rounded down to two places, and then say "just over".
 - Row numbers are a spreadsheet's, so they count the heading. Blank rows are skipped, even above it.
   Any other row must have as many cells as the heading. A column that's read may only appear once.

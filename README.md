@@ -87,8 +87,8 @@ Only tested:
 - Gathering each day's counts and chain into a misclassification, which reuses the day before's
   chain if none of its counts changed.
 - A count's lines on issued totals, own shares, outside holders and overallocation.
-- The totals and rows under an overallocation, and that an overallocation or a stale stake is one
-  finding for each unbroken run of days.
+- The totals and rows under an overallocation, and that an overallocation, or a stake that outlasts
+  a company, is one finding for each unbroken run of days.
 - Running the right command, all of the wording, printing it, and exiting with the verdict.
 
 The tests compare the findings, and where each begins and ends, with a plain day-by-day model on
@@ -100,4 +100,5 @@ stops at one of those checks.
 
 Checking 1,000 companies with 20,000 holdings over 25 years takes about 2 seconds. If all of them are
 misclassified throughout, it takes about 20 seconds and 750 MB of memory, and the report is 290 MB,
-since each finding lists its whole chain. `--from` and `--to` cut that down.
+since each finding lists its whole chain. `--from` and `--to` cut that down. Outside shareholders
+add to the time too: 2,000 of them take about a second, and 20,000 about 25.
