@@ -373,3 +373,83 @@ test "a reader that goes away ends the tool with 141" with scenarios {
     expect process.wait_for_exit(1m) == 141
   })
 }
+
+// Alpha is declared a subsidiary and Beta an associate, and each has issued 1,000 shares.
+fn write_alpha_and_beta(holdings: Str) {
+  write_file("r/companies.csv", "company,name,dissolved\nP,Parent,\nA,Alpha,\nB,Beta,\nX,Outside,")
+  write_file(
+    "r/thresholds.csv",
+    "status,votes,control\nsubsidiary,more than 50%,yes\nassociate,at least 20%,no",
+  )
+  write_classes("A,ord,1,1000,2020-01-01,\nB,ord,1,1000,2020-01-01,")
+  write_file("r/holdings.csv", "{holdings}\n")
+  write_file(
+    "r/statuses.csv",
+    "company,status,from,to\nA,subsidiary,2020-01-01,\nB,associate,2020-01-01,",
+  )
+}
+
+fn write_classes(rows: Str) {
+  write_file("r/classes.csv", "company,class,votes_per_share,issued,from,to\n{rows}\n")
+}
+
+fn refuses_ditto(place: Str) -> CommandResult {
+  refuses("{place}: a lone quote may be a ditto mark, which joins this row to the next")
+}
+
+test "ditto marks that would swallow a holding refuse the register" with scenarios {
+  with_example(() => {
+    write_alpha_and_beta(holdings: """
+      holder,company,class,shares,from,to,note
+      P,A,ord,1000,2020-01-01,,bought
+      P,B,ord,300,2020-01-01,,"
+      A,B,ord,300,2020-01-01,,"
+      """)
+    command = each("check r", "group r --on 2024-06-30", "explain r B --on 2024-06-30")
+    expect run_command("{command} --parent P") == refuses_ditto("holdings.csv row 3")
+  })
+}
+
+test "ditto marks in the middle of their rows refuse the register" with scenarios {
+  with_example(() => {
+    write_alpha_and_beta(holdings: """
+      holder,company,class,shares,from,to
+      P,A,ord,1000,2020-01-01,
+      P,B,ord,300,2020-01-01,
+      """)
+    rows: List<Text> = [
+      `company,status,source,from,to`,
+      `A,subsidiary,minutes,2020-01-01,2021-12-31`,
+      `A,subsidiary," ,2022-01-01,`,
+      `B,associate,",2022-01-01,`,
+    ]
+
+    write_file("r/statuses.csv", "{rows.join("\r\n")}\r\n")
+    expect run_command("group r --parent P --on 2024-06-30") == refuses_ditto("statuses.csv row 3")
+  })
+}
+
+test "a note may have several lines, begin with a comma, or be a quote" with scenarios {
+  with_example(() => {
+    rows: List<Text> = [
+      `holder,company,class,shares,from,to,note`,
+      `P,A,ord,1000,2020-01-01,,"bought in lots 1, 2, 3, 4, 5, 6, 7,`,
+      `see the minutes"`,
+      `P,B,ord,300,2020-01-01,,", as above"`,
+      `P,B,ord,300,2020-01-01,,""""`,
+    ]
+
+    write_alpha_and_beta(holdings: rows.join("\n"))
+    expect run_command("check r --parent P") == finds("""
+      MISCLASSIFIED: Beta (B), from 2020-01-01 onward
+        Declared: associate (at least 20%), in statuses.csv row 3
+        Found: subsidiary (more than 50%), controlled
+        The group holds 600 of 1,000 votes (60%) from 2020-01-01 onward
+          classes.csv row 3: 1,000 ord shares issued, 1 vote each
+          holdings.csv row 3: P holds 300 ord shares, 300 votes
+          holdings.csv row 4: P holds 300 ord shares, 300 votes
+
+      Checked 4 companies and 3 holdings: 1 finding (1 misclassified, 0 overallocated, 0 stale).
+      """)
+  })
+}
