@@ -102,3 +102,43 @@ test "what a file may have besides its rows changes nothing but their numbers" (
   expect complaints == []
   expect seen == expected
 }
+
+// Returns the lines of a file as the office might type it, with ditto marks in any of its cells.
+fn typed_with_dittos(edit rng: random.Rng, sheet: Sheet, records: Int) -> List<Text> {
+  var columns: List<Text> = sheet.columns.words().map(column => "{column}")
+  for _ in 0..rng.below(3) { columns.push("note") }
+  rng.shuffle(edit columns)
+
+  entries: List<Text> = ["x", "x", "x", "x", "", "", `"x, y"`, "\"x,\ny\""]
+  var rows: List<List<Text>> = [columns]
+  for _ in 0..records {
+    rows.push(columns.map(_ => entries[rng.below(entries.size)]))
+  }
+
+  // Marks mostly run down a column, where the rows that they join have the right width.
+  usual_column = rng.below(columns.size)
+  for _ in 0..rng.below(6) {
+    column = if rng.below(6) > 0 { usual_column } else { rng.below(columns.size) }
+    at = rng.below(rows.size)
+    rows[at][column] = if rng.below(6) > 0 { `"` } else { padded(edit rng, `"`) }
+  }
+
+  // A row with nothing but marks may read as a blank one, so each record says something of its own.
+  for edit cells in rows[1..] {
+    if not cells.has("x") { cells[rng.below(columns.size)] = "x" }
+  }
+
+  rows.map(cells => cells.join(","))
+}
+
+test "wherever ditto marks are typed, every row is read or the file is refused" (seed: u64) {
+  sheet = each(Sheet.all)
+  line_ending = each("\n", "\r\n")
+  var rng = random.new(seed)
+  for records in 1..=5 {
+    text = typed_with_dittos(edit rng, sheet, records).join(line_ending)
+    var seen = 0
+    complaints = sheet.each_row(text, _ => { seen += 1 })
+    expect seen == records or not complaints.is_empty()
+  }
+}
