@@ -16,9 +16,6 @@ The spec is a brief, so these were decided without the owner.
 - **Is a holding that's entered twice a mistake?** Here the two rows add up, as two purchases on one
   day would. So 30% entered twice gives control, with no warning unless the class is overallocated.
   The alternative is to refuse rows that are the same in every column.
-- **May a cell have a line break?** Here it may, as in any CSV file. But in a file that's typed by
-  hand, a lone `"` as a ditto mark on two rows makes them one, and the second holding is silently
-  lost. The alternative is to refuse line breaks, even in names and notes.
 - **Should `group` warn of companies that it leaves out?** Here it doesn't. If a company's issued
   total has lapsed in classes.csv, it drops out with all that it controls, and only `check` and
   `explain` say why.
@@ -33,6 +30,7 @@ The spec is a brief, so these were decided without the owner.
 5. Every misclassified company, overallocated class and stale stake is reported, with exactly the
    days on which it's wrong, even if that's one day. Nothing else is reported.
 6. A register with a row that can't be understood is refused. It's never checked without that row.
+7. Ditto marks never make a row vanish from a register that is then checked.
 
 ## Other rules
 - A company with no declared status on a day is taken to be declared `none`. The parent's own status
@@ -54,6 +52,8 @@ The spec is a brief, so these were decided without the owner.
 - Percentages are only for reading. They're rounded down to two places, and then say "just over".
 - Row numbers are a spreadsheet's, so they count the heading. Blank rows are skipped, even above it.
   Any other row must have as many cells as the heading. A column that's read may only appear once.
+- In the rule on ditto marks, a line break is LF or CR, and any other whitespace is a space. A row
+  whose cells have only those is blank, so two lines with just a `"` on each are skipped.
 - Codes, classes and statuses must match exactly, in case too. Spaces around a cell are dropped,
   but a space outside a cell's quotes isn't valid CSV, and is refused.
 - A register is refused if it names an unlisted company, class or status, lists a company or a status

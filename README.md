@@ -50,6 +50,12 @@ and may have others.
 Dates are like 2026-03-31. `from` and `to` are both included, and a blank `to` means that the row
 still stands. `dissolved` is the last day on which the company existed. Numbers are plain digits.
 
+A note may have several lines, but don't type a lone `"` as a ditto mark, since CSV reads everything
+up to the next quote as one cell. So a register is refused if any cell has a line break in it and
+begins, after any spaces, with a line break or a comma. That includes headings and spare columns,
+though blank rows are still skipped. The rule has a limit: other stray quotes that pair up, such as
+`"bought` on one row and `sold"` on the next, can still join two rows.
+
 A company earns the strictest status whose threshold the group's votes meet. It's controlled if they
 meet the lowest threshold that has `yes` under `control`. NOTES.md has the finer rules.
 
@@ -80,8 +86,8 @@ Proved:
 - The chain from a company has every member that its count relies on, back to the parent.
 
 Only tested:
-- Reading the files, and refusing bad ones. One part is proved: a row's period has the dates in its
-  cells, and only a blank `to` stands for "onward".
+- Reading the files, and refusing bad ones, including those with ditto marks. One part is proved: a
+  row's period has the dates in its cells, and only a blank `to` stands for "onward".
 - Whether a row stands or a company exists on a day, which issued total and declaration apply, and
   how many shares of a class are held. The proofs take these short definitions from the code.
 - Gathering each day's counts and chain into a misclassification, which reuses the day before's

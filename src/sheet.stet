@@ -27,6 +27,7 @@ pub fn Sheet.each_row(self, text: Str, handle: fn(Row) fails BadRow) -> List<Tex
     // csv.named_reader would refuse a blank row of the wrong width, and spare columns of one name.
     var reader = csv.reader(text, ',')
     names: List<Text> = if next_filled_row(edit reader) {
+      if reader.row.any(may_follow_ditto) { return [@ditto_complaint(reader.row_number)] }
       reader.row.map(name => unicode.trim(name).lower_ascii())
     } else {
       []
@@ -42,6 +43,12 @@ pub fn Sheet.each_row(self, text: Str, handle: fn(Row) fails BadRow) -> List<Tex
 
     if not complaints.is_empty() { return complaints }
     while next_filled_row(edit reader) {
+      // This comes first, since marks in different columns also give a row the wrong width.
+      if reader.row.any(may_follow_ditto) {
+        complaints.push(@ditto_complaint(reader.row_number))
+        continue
+      }
+
       if reader.row.size != names.size {
         fail csv.ParseError { line: reader.line, kind: :wrong_cell_count }
       }
@@ -63,6 +70,18 @@ fn next_filled_row(edit reader: csv.Reader) -> Bool {
   }
 
   false
+}
+
+// CSV takes a lone quote to open a cell that runs on to the next quote, even in a later row. Such a
+// cell begins with what came after the mark, which is a comma or the end of the line.
+fn may_follow_ditto(cell: Str) -> Bool {
+  if not (cell.has('\n') or cell.has('\r')) { return false }
+  (_, rest) = unicode.split_prefix_where(cell, c => c.is_space() and c is not '\n' | '\r')
+  rest.get(0) is some('\n' | '\r' | ',')
+}
+
+fn Sheet.ditto_complaint(self, row: Int) -> Text {
+  "{@place(row)}: a lone quote may be a ditto mark, which joins this row to the next"
 }
 
 // Returns a cell that may be blank.

@@ -142,3 +142,43 @@ test "wherever ditto marks are typed, every row is read or the file is refused" 
     expect seen == records or not complaints.is_empty()
   }
 }
+
+fn ditto_in(sheet: Sheet, row: Int) -> Text {
+  "{sheet.name}.csv row {row}: a lone quote may be a ditto mark, which joins this row to the next"
+}
+
+test "a cell of several lines can't begin with a line break or a comma, in any row or column" {
+  sheet = each(Sheet.all)
+  cell = each("\n", "\r\nx", "\rx", "  \nx", ",\n", ",x\ry", " \t\u{a0},x\ny")
+  heading: List<Text> = sheet.columns.words().map(column => "{column}") + ["note"]
+  for row in 0..2 {
+    for column in 0..heading.size {
+      var rows: List<List<Text>> = [heading, heading]
+      rows[row][column] = "\"{cell}\""
+      text = "\n{rows.map(cells => cells.join(",")).join("\n")}"
+      expect sheet.each_row(text, _ => {}) == [ditto_in(sheet, row + 2)]
+    }
+  }
+}
+
+test "any other cell may have line breaks and commas" {
+  cell = each("x\ny", "x,\r\n,y", " x\n", "é\n", "\"\"\n", ",", " , x", ",\u{2028}", " ", "")
+  text = "company,status,from,to,\"{cell}\"\nA,x,2026-01-01,,\"{cell}\""
+  expect period_complaints(text) == []
+}
+
+test "a blank row is skipped even if it has a line break in a cell" {
+  blank = each("\"\n\"", ",\" \r\n \",,")
+  expect period_complaints("{blank}\ncompany,status,from,to\n{blank}\nA,x,2026-01-01,") == []
+}
+
+test "ditto marks are named even if they leave a row the wrong width, and so are later faults" {
+  text =
+    "company,status,from,to\nA,x,\",\nB,\",2026-01-01,\nC,x,,\nD,x,2026-01-01,\"\nE,x,\",\nF,\""
+  expect period_complaints(text) == [
+    ditto_in(:statuses, 2),
+    "statuses.csv row 3: from is blank",
+    ditto_in(:statuses, 4),
+    "statuses.csv line 7: a quote isn't closed",
+  ]
+}
