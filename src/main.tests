@@ -453,3 +453,93 @@ test "a note may have several lines, begin with a comma, or be a quote" with sce
       """)
   })
 }
+
+test "group warns of a company that it leaves out once its issued total has lapsed" with scenarios {
+  with_example(() => {
+    write_alpha_and_beta(holdings: """
+      holder,company,class,shares,from,to
+      P,A,ord,1000,2020-01-01,
+      A,B,ord,600,2020-01-01,
+      """)
+    write_classes("A,ord,1,1000,2020-01-01,2023-12-31\nB,ord,1,1000,2020-01-01,")
+    expect run_command("group r --parent P --on 2023-12-31") == prints("""
+      On 2023-12-31, Parent (P) controls 2 companies.
+
+      Alpha (A): subsidiary (more than 50%)
+        The group holds 1,000 of 1,000 votes (100%)
+          classes.csv row 2: 1,000 ord shares issued, 1 vote each
+          holdings.csv row 2: P holds 1,000 ord shares, 1,000 votes
+
+      Beta (B): subsidiary (more than 50%)
+        The group holds 600 of 1,000 votes (60%)
+          classes.csv row 3: 1,000 ord shares issued, 1 vote each
+          holdings.csv row 3: A holds 600 ord shares, 600 votes
+      """)
+    expect run_command("group r --parent P --on 2024-06-30") == prints("""
+      On 2024-06-30, Parent (P) controls 0 companies.
+
+      Warning: Alpha (A) is left out, but classes.csv gives no issued total for its ord shares.
+      """)
+  })
+}
+
+// Alpha is a member, Delta is dissolved, the group holds nothing in Epsilon, and Phi's
+// overallocated class has no votes. So those four get no warning.
+test "group's warnings come last, in the order of the companies and their classes" with scenarios {
+  with_example(() => {
+    write_alpha_and_beta(holdings: """
+      holder,company,class,shares,from,to
+      P,A,ord,1000,2020-01-01,
+      X,A,ord,1,2020-01-01,
+      P,B,ord,60,2020-01-01,
+      B,B,ord,100,2020-01-01,
+      X,G,founder,10,2020-01-01,
+      A,G,ord,40,2020-01-01,
+      X,G,ord,61,2020-01-01,
+      X,G,pref,11,2020-01-01,
+      P,D,ord,100,2020-01-01,
+      G,E,ord,100,2020-01-01,
+      P,E,ord,0,2020-01-01,
+      P,F,ord,30,2020-01-01,
+      P,F,pref,11,2020-01-01,
+      """)
+    write_file(
+      "r/companies.csv",
+      """
+        company,name,dissolved
+        P,Parent,
+        G,Gamma,
+        A,Alpha,
+        B,,
+        D,Delta,2023-12-31
+        E,Epsilon,
+        F,Phi,
+        X,Outside,
+        """,
+    )
+    write_classes("""
+      A,ord,1,1000,2020-01-01,
+      B,ord,1,100,2020-01-01,
+      G,ord,1,100,2020-01-01,
+      G,founder,10,10,2020-01-01,2024-06-29
+      G,pref,0,10,2020-01-01,
+      D,ord,1,100,2020-01-01,2023-12-31
+      E,ord,1,100,2020-01-01,2023-12-31
+      F,ord,1,100,2020-01-01,
+      F,pref,0,10,2020-01-01,
+      """)
+    expect run_command("group r --parent P --on 2024-06-30") == prints("""
+      On 2024-06-30, Parent (P) controls 1 company.
+
+      Alpha (A): subsidiary (more than 50%)
+        The group holds 1,000 of 1,000 votes (100%)
+          classes.csv row 2: 1,000 ord shares issued, 1 vote each
+          holdings.csv row 2: P holds 1,000 ord shares, 1,000 votes
+          Warning: its ord shares are overallocated, so this count may be wrong.
+
+      Warning: Gamma (G) is left out, but its ord shares are overallocated.
+      Warning: Gamma (G) is left out, but classes.csv gives no issued total for its founder shares.
+      Warning: B is left out, but its ord shares are overallocated.
+      """)
+  })
+}
