@@ -18,6 +18,27 @@ test "group lists just the model's members, nearest first, row for row" {
   }
 }
 
+test "an issued total that lapses never shortens the list without a warning" {
+  var shortened = 0
+  for seed in 0..seeds {
+    world = World.random(u64(seed))
+    register = load(world.files())
+    members = Survey(register, 0, last_day).members()
+    for at, issue in world.issues {
+      if not issue.days.has(last_day) { continue }
+      var lapsed = copy world
+      lapsed.issues[at].days.last = last_day - 1
+      lapsed_register = load(lapsed.files())
+      survey = Survey(lapsed_register, 0, last_day)
+      if members.all(id => survey.group.has(id)) { continue }
+      shortened += 1
+      expect list_group(survey).contains("\nWarning: C{issue.company} is left out, but ")
+    }
+  }
+
+  expect shortened >= 20
+}
+
 test "explain gives the model's verdict and its whole chain, row for row" {
   for seed in 0..seeds {
     world = World.random(u64(seed))

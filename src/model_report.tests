@@ -176,6 +176,30 @@ fn standing(world: World, company: Int, day: Int) -> Text {
   "C{company}: {worded(world, world.status(world.group(day), company, day))}"
 }
 
+fn warnings_of_left_out(world: World, day: Int) -> List<Text> {
+  var lines = List<Text>()
+  for company in 0..company_count {
+    if world.is_gone(company, day) or is_member(world, company, day) { continue }
+    held = world.holdings.filter(row => {
+      row.company == company and row.shares > 0 and row.days.has(day)
+    })
+
+    if not held.any(row => row.holder == 0 or is_member(world, row.holder, day)) { continue }
+    for class in 0..class_count {
+      if world.excess(company, class, day) <= 0 { continue }
+      reason = match world.issue(company, class, day)?.votes_each {
+        none => "classes.csv gives no issued total for its {class} shares"
+        some(0) => continue
+        else => "its {class} shares are overallocated"
+      }
+
+      lines.push("Warning: C{company} is left out, but {reason}.")
+    }
+  }
+
+  lines
+}
+
 // Returns the paragraphs of each section of `group`, with those nearest to the parent first.
 pub fn group(world: World, day: Int) -> List<List<Text>> {
   var members = List<List<Text>>()
@@ -190,7 +214,8 @@ pub fn group(world: World, day: Int) -> List<List<Text>> {
   var opening: List<Text> = ["On 1970-01-{(day + 1).zero_pad(2)}, C0 controls {controlled}."]
   if world.is_gone(0, day) { opening.push("{dissolution(world, 0)}.") }
   members.insert(0, opening)
-  members
+  warnings = warnings_of_left_out(world, day)
+  if warnings.is_empty() { members } else { members + [warnings] }
 }
 
 // Returns the paragraphs of `explain`.
