@@ -16,9 +16,6 @@ The spec is a brief, so these were decided without the owner.
 - **Is a holding that's entered twice a mistake?** Here the two rows add up, as two purchases on one
   day would. So 30% entered twice gives control, with no warning unless the class is overallocated.
   The alternative is to refuse rows that are the same in every column.
-- **Should `group` warn of companies that it leaves out?** Here it doesn't. If a company's issued
-  total has lapsed in classes.csv, it drops out with all that it controls, and only `check` and
-  `explain` say why.
 
 ## Rules that must always hold
 1. A company is controlled exactly when the parent and the companies already inside the group hold
@@ -31,13 +28,17 @@ The spec is a brief, so these were decided without the owner.
    days on which it's wrong, even if that's one day. Nothing else is reported.
 6. A register with a row that can't be understood is refused. It's never checked without that row.
 7. Ditto marks never make a row vanish from a register that is then checked.
+8. `group` warns of each company that exists, is outside the group, and has shares of any class held
+   by the parent or a member, once for each of its overallocated classes, unless that day's row gives
+   the class no votes. It warns of no others, and a warning never changes who is controlled.
 
 ## Other rules
 - A company with no declared status on a day is taken to be declared `none`. The parent's own status
   isn't checked.
 - After its dissolution a company has no status, is outside the group, and casts no votes. Shares
   that are still in its name stay in their company's total, and count toward overallocation.
-- Once the parent is dissolved, nothing is controlled.
+- Once the parent is dissolved, nothing is controlled. Shares that are still in its name count as
+  held by it for `group`'s warnings.
 - A company with no votes outstanding has no status and isn't controlled.
 - Shares that are held while their class has no issued total are overallocated, and carry no votes.
 - Issued shares that nobody is recorded as holding aren't a finding, and stay in the total.

@@ -31,6 +31,17 @@ are controlled on one day, and `explain` shows why one of them is, or isn't. The
         classes.csv row 2: 1,000 ordinary shares issued, 1 vote each
         holdings.csv row 2: MT holds 1,000 ordinary shares, 1,000 votes
 
+`group` ends with warnings if its list may be short:
+
+    Warning: Alpha (A) is left out, but classes.csv gives no issued total for its ord shares.
+    Warning: Gamma (G) is left out, but its ord shares are overallocated.
+
+They're for each company that exists that day and is outside the group, though the parent or a
+member holds shares of any class in it. It gets a line for each class that's overallocated, whoever
+holds it, unless that day's row gives the class no votes. The lines follow the order of
+companies.csv, and then of classes.csv. Whatever such a company controls may be missing too, with no
+line of its own. A warning changes neither the list nor the exit code.
+
 The exit code is 0 if all is well, 1 if `check` has findings, 2 if the command or the register is
 refused, and 3 if the report couldn't be written.
 
@@ -80,6 +91,8 @@ Proved:
   for one company overlap, or could have been joined.
 - The check's verdict is 0 if nothing is wrong on those days, and otherwise 1.
 - The list of members has each controlled company once, after those that its control rests on.
+- The companies and classes that are picked for `group`'s warnings are exactly those described
+  above, once each, in the order that they were read. None of those companies is controlled.
 - A count of votes on one day has only that day's holdings, none of them twice, and its votes are
   the sum of those that it counts. For a controlled company, those that control is said to rest on
   are enough by themselves, and their holders joined the group before it.
@@ -95,6 +108,8 @@ Only tested:
 - A count's lines on issued totals, own shares, outside holders and overallocation.
 - The totals and rows under an overallocation, and that an overallocation, or a stake that outlasts
   a company, is one finding for each unbroken run of days.
+- Which of its two forms a warning from `group` takes, and that an issued total which lapses never
+  shortens the list without a warning.
 - Running the right command, all of the wording, printing it, and exiting with the verdict.
 
 The tests compare the findings, and where each begins and ends, with a plain day-by-day model on

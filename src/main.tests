@@ -543,3 +543,27 @@ test "group's warnings come last, in the order of the companies and their classe
       """)
   })
 }
+
+test "shares without votes, or in a dissolved parent's name, are enough for a warning"
+    with scenarios {
+  with_example(() => {
+    write_alpha_and_beta(holdings: """
+      holder,company,class,shares,from,to
+      P,A,pref,1,2020-01-01,
+      X,A,ord,1,2020-01-01,
+      """)
+    write_classes("A,pref,0,10,2020-01-01,\nA,ord,1,0,2020-01-01,")
+    write_file("r/companies.csv", "company,name,dissolved\nP,,2023-12-31\nA,,\nB,,\nX,,")
+    expect run_command("group r --parent P --on 2023-12-31") == prints("""
+      On 2023-12-31, P controls 0 companies.
+
+      Warning: A is left out, but its ord shares are overallocated.
+      """)
+    expect run_command("group r --parent P --on 2024-01-01") == prints("""
+      On 2024-01-01, P controls 0 companies.
+      P was dissolved on 2023-12-31 (companies.csv row 2).
+
+      Warning: A is left out, but its ord shares are overallocated.
+      """)
+  })
+}

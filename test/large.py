@@ -111,7 +111,12 @@ write_register("sound", 1000, web(1000), range(1, 1000))
 _, unit = run("check sound", 0, "Checked 1,001 companies and 19,980 holdings: no findings.")
 run("group sound --on 2020-01-01", 0, "controls 999 companies")
 
-# The same, with one company in fifty undeclared for the whole time.
+# The same, once the issued total of every company has lapsed.
+lapsed = [f"C{i},A,1,1000,{date(0)},2019-12-31" for i in range(1000)]
+write_register("lapsed", 1000, web(1000), range(1, 1000), classes_rows=lapsed)
+run("group lapsed --on 2020-01-01", 0, "0 companies.\n\nWarning: C1 is left out, but classes.csv")
+
+# The sound one, with one company in fifty undeclared for the whole time.
 write_register("undeclared", 1000, web(1000), [i for i in range(1, 1000) if i % 50])
 run("check undeclared", 1, "19 findings (19 misclassified, 0 overallocated, 0 stale)")
 
