@@ -1,21 +1,7 @@
 # Notes
 
 ## Open questions about the spec
-The spec is a brief, so these were decided without the owner.
-- **Is the last day of a row included?** Here it is, and a company still exists on the date of its
-  dissolution. If an office dates the seller's end and the buyer's start on the same day, the shares
-  count twice on that day. So a 30% stake that moves within the group is reported as a day of
-  control, with no warning unless the class is then overallocated.
-- **Do overallocated shares vote?** Nothing says which row is wrong, so they all count as recorded,
-  and each count that rests on them carries a warning.
-- **What is a stale stake?** Here it's a holding by a dissolved company, or in one. Age alone
-  doesn't make a holding stale.
-- **Do the shares that a subsidiary holds in its own controller vote?** Here they do, since the spec
-  excludes only those that a company holds in itself. They can't establish control, but once control
-  stands without them, they count toward a higher status such as "wholly owned".
-- **Is a holding that's entered twice a mistake?** Here the two rows add up, as two purchases on one
-  day would. So 30% entered twice gives control, with no warning unless the class is overallocated.
-  The alternative is to refuse rows that are the same in every column.
+There are none.
 
 ## Rules that must always hold
 1. A company is controlled exactly when the parent and the companies already inside the group hold
@@ -33,6 +19,13 @@ The spec is a brief, so these were decided without the owner.
    the class no votes. It warns of no others, and a warning never changes who is controlled.
 
 ## Other rules
+- `to` and `dissolved` include their day. If the seller's row ends on the day that the buyer's
+  begins, the shares count twice on that day, with no warning unless the class is overallocated.
+- Overallocated shares vote as recorded, and each count that rests on them carries a warning.
+- A stale stake is one held by a dissolved company, or in one. Age alone doesn't make it stale.
+- A subsidiary's shares in its controller count toward status, such as "wholly owned", but never
+  establish control.
+- Identical holdings add up, as two purchases on one day would.
 - A company with no declared status on a day is taken to be declared `none`. The parent's own status
   isn't checked.
 - After its dissolution a company has no status, is outside the group, and casts no votes. Shares

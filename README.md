@@ -61,6 +61,9 @@ and may have others.
 Dates are like 2026-03-31. `from` and `to` are both included, and a blank `to` means that the row
 still stands. `dissolved` is the last day on which the company existed. Numbers are plain digits.
 
+When shares change hands, end the seller's row on the day before the buyer's begins. If both rows
+have the same day, the shares count twice on it, which can show a day of control that never was.
+
 A note may have several lines, but don't type a lone `"` as a ditto mark, since CSV reads everything
 up to the next quote as one cell. So a register is refused if any cell has a line break in it and
 begins, after any spaces, with a line break or a comma. That includes headings and spare columns,

@@ -567,3 +567,32 @@ test "shares without votes, or in a dissolved parent's name, are enough for a wa
       """)
   })
 }
+
+test "shares count twice unless the seller's row ends before the buyer's begins" with scenarios {
+  with_example(() => {
+    holdings = """
+      holder,company,class,shares,from,to
+      P,A,ord,1000,2020-01-01,
+      P,B,ord,300,2020-01-01,2023-05-01
+      A,B,ord,300,2023-05-01,
+      """
+    write_alpha_and_beta(holdings)
+    expect run_command("check r --parent P") == finds("""
+      MISCLASSIFIED: Beta (B), on 2023-05-01
+        Declared: associate (at least 20%), in statuses.csv row 3
+        Found: subsidiary (more than 50%), controlled
+        The group holds 600 of 1,000 votes (60%) on 2023-05-01
+          classes.csv row 3: 1,000 ord shares issued, 1 vote each
+          holdings.csv row 3: P holds 300 ord shares, 300 votes
+          holdings.csv row 4: A holds 300 ord shares, 300 votes
+        A is controlled through 1,000 of 1,000 votes (100%) on 2023-05-01
+          classes.csv row 2: 1,000 ord shares issued, 1 vote each
+          holdings.csv row 2: P holds 1,000 ord shares, 1,000 votes
+
+      Checked 4 companies and 3 holdings: 1 finding (1 misclassified, 0 overallocated, 0 stale).
+      """)
+    write_alpha_and_beta(holdings.replace("2020-01-01,2023-05-01", "2020-01-01,2023-04-30"))
+    expect run_command("check r --parent P")
+      == prints("Checked 4 companies and 3 holdings: no findings.")
+  })
+}
