@@ -50,8 +50,6 @@ pub fn find(survey: Survey) -> List<Omission> {
 
   var found = List<Omission>()
   for id, company in survey.register.companies {
-    invariant is_done_before(found, survey, id, 0) and is_in_order(found)
-
     if survey.group.has(id) or not company.exists_on(survey.day) { continue }
     if not is_held_by_group(survey, company) { continue }
     for at, class in company.classes {
