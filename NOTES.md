@@ -1,7 +1,10 @@
 # Notes
 
 ## Open questions about the spec
-There are none.
+- Does an interest "rest on" an overallocated class whose votes only decide who is a member? Say that
+  A is overallocated, and controls B through shares with no equity. The ticket's notes follow equity
+  alone, so B's figures are shown, and B passes its interest on. A's own row has its note, and the
+  exit code is 1. Rule 10 is read that way.
 
 ## Rules that must always hold
 1. A company is controlled exactly when the parent and the companies already inside the group hold
@@ -17,6 +20,11 @@ There are none.
 8. `group` warns of each company that exists, is outside the group, and has shares of any class held
    by the parent or a member, once for each of its overallocated classes, unless that day's row gives
    the class no votes. It warns of no others, and a warning never changes who is controlled.
+9. Every interest shown is the exact one rounded down, and lies between 0 and 100%. A circle never
+   creates an interest that the parent's own equity doesn't lead to.
+10. No interest is shown that rests on an overallocated class, in the company itself or in a member
+    through which its equity is held.
+11. Equity never changes who is controlled, or any company's status.
 
 ## Other rules
 - `to` and `dissolved` include their day. If the seller's row ends on the day that the buyer's
@@ -56,3 +64,9 @@ There are none.
   one that does, or one is "at least 0%" or can't be met.
 - To keep the arithmetic exact, a row may have up to 10^15 shares, and a share up to 10^9 votes. A
   percentage has up to four decimal places, and a fraction's terms go up to 1,000,000.
+- A member with no interest of its own to pass on still blanks the figures of a company whose equity
+  it holds, if its own are blank. In a circle, two companies' notes may each name the other.
+- The parent's figures are never blank, so its own overallocated classes put a note on nobody.
+- In `interests`, `votes` can be above 100 if a class is overallocated.
+- `interests` prints codes, names and statuses as the register has them, even one that has control
+  characters, or that a spreadsheet would take for a formula. A lone CR is a line break, and is quoted.
