@@ -54,9 +54,13 @@ and may have others.
 |-|-|-|
 | companies.csv | company, name, dissolved | company or outside shareholder. `company` is the code that the other files use. `name` and `dissolved` may be blank. |
 | thresholds.csv | status, votes, control | status. `votes` is like `more than 50%` or `at least 2/3`, and `control` is `yes` or `no`. |
-| classes.csv | company, class, votes_per_share, issued, from, to | share class, and another whenever its issued total or its votes change. |
+| classes.csv | company, class, votes_per_share, issued, from, to | share class, and another whenever its issued total, votes or equity change. |
 | holdings.csv | holder, company, class, shares, from, to | holding. A holder's rows for the same day add up. |
 | statuses.csv | company, status, from, to | declared status, which is one from thresholds.csv or `none`. |
+
+classes.csv may also have a column `equity_per_share`, which is each share's weight in the profits
+while that row stands. It's a whole number from 0 to 1,000,000,000, and a blank cell or a missing
+column means 1. It never changes who is controlled, or any company's status.
 
 Dates are like 2026-03-31. `from` and `to` are both included, and a blank `to` means that the row
 still stands. `dissolved` is the last day on which the company existed. Numbers are plain digits.

@@ -1,7 +1,7 @@
 // Builds a Register from the office's files, or refuses them with everything that's wrong.
 import ./register {
-  Company, CompanyId, Declaration, Holding, Issue, Register, ShareClass, max_shares,
-  max_votes_per_share,
+  Company, CompanyId, Declaration, Holding, Issue, Register, ShareClass, max_equity_per_share,
+  max_shares, max_votes_per_share,
 }
 import ./scale { Scale, Status }
 import ./sheet { BadRow, Row, Sheet }
@@ -103,6 +103,7 @@ fn Draft.add_issue(edit self, row: Row) {
   name = row.text("class")
   issue = Issue {
     votes_per_share: row.whole_number("votes_per_share", max_votes_per_share),
+    equity_per_share: row.optional_whole_number("equity_per_share", max_equity_per_share) else 1,
     shares: row.whole_number("issued", max_shares),
     period: row.period(),
     row: row.number,

@@ -133,3 +133,35 @@ test "the largest numbers are accepted" {
   expect complaints(:classes, "NP,ordinary,1000000000,1000000000000000,2020-01-01,").is_empty()
   expect complaints(:holdings, "NP,MS,ordinary,1000000000000000,2020-01-01,").is_empty()
 }
+
+// Loads a register whose one class has these extra headings and cells.
+fn equity_per_share(headings: Str, cells: Str) -> Int {
+  register = load(Files {
+    ..samples.example(),
+    classes: "company,class,votes_per_share,issued,from,to,{headings}\nMT,a,7,9,2020-01-01,,{cells}",
+    holdings: "holder,company,class,shares,from,to",
+  })
+
+  register.companies[0].classes[0].issues[0].equity_per_share
+}
+
+test "a share's equity is 1 unless its row gives another" {
+  expect equity_per_share("note", "5") == 1
+  expect equity_per_share("equity_per_share", each("", " ")) == 1
+  expect equity_per_share("equity_per_share", "0") == 0
+  expect equity_per_share(" Equity_Per_Share", " 1000000000 ") == 1_000_000_000
+}
+
+test "any other equity refuses the register" {
+  cell = each("0.5", "-1", "+1", "1e3", "n/a", "1000000001", "99999999999999999999")
+  expect equity_per_share("equity_per_share", cell) fails Refused {
+    complaints: [
+      "classes.csv row 2: equity_per_share is \"{cell}\", but must be a whole number in plain "
+        + "digits, up to 1,000,000,000",
+    ],
+  }
+}
+
+test "equity can't be given twice" {
+  expect equity_per_share("equity_per_share,Equity_per_share", "1,2") fails Refused { .. }
+}

@@ -3,12 +3,14 @@
 import ./period { Day, Period, end_of_time }
 import ./scale { Scale }
 
-// These are far beyond any real company's, and keep every count of votes inside an i128.
+// These are far beyond any real company's, and keep every count of votes or equity inside an i128.
 pub const max_shares = 1_000_000_000_000_000
 pub const max_votes_per_share = 1_000_000_000
+pub const max_equity_per_share = 1_000_000_000
 
 pub type Shares = Int where 0 <= it <= max_shares
 pub type VotesPerShare = Int where 0 <= it <= max_votes_per_share
+pub type EquityPerShare = Int where 0 <= it <= max_equity_per_share
 
 // A position in `Register.companies`.
 pub type CompanyId = Size
@@ -28,7 +30,14 @@ pub data Company {
 // A class's issues never overlap. Its holdings add up, even if they have the same holder.
 pub data ShareClass { name: Text, issues: List<Issue> = [], holdings: List<Holding> = [] }
 
-pub data Issue { shares: Shares, votes_per_share: VotesPerShare, period: Period, row: Int }
+pub data Issue {
+  shares: Shares,
+  votes_per_share: VotesPerShare,
+  equity_per_share: EquityPerShare = 1,  // This is each share's weight in the profits.
+  period: Period,
+  row: Int,
+}
+
 pub data Holding { holder: CompanyId, shares: Shares, period: Period, row: Int }
 
 // `status` is a position in the scale, or none for a company that's declared to have no status.

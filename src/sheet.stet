@@ -4,14 +4,14 @@ import time
 import unicode
 import ./period { Day, Period, end_of_time }
 
-// Every column is required, even one whose cells may be blank. Otherwise a misspelled heading would
-// quietly leave every holding open, or every company alive.
-pub table Sheet | columns: Str {
-  companies     | "company name dissolved"
-  thresholds    | "status votes control"
-  classes       | "company class votes_per_share issued from to"
-  holdings      | "holder company class shares from to"
-  statuses      | "company status from to"
+// Each of `columns` is required, even one whose cells may be blank. Otherwise a misspelled heading
+// would quietly leave every holding open, or every company alive.
+pub table Sheet | columns: Str                                   | optional_columns: Str {
+  companies     | "company name dissolved"                       | ""
+  thresholds    | "status votes control"                         | ""
+  classes       | "company class votes_per_share issued from to" | "equity_per_share"
+  holdings      | "holder company class shares from to"          | ""
+  statuses      | "company status from to"                       | ""
 }
 
 pub fn Sheet.file_name(self) -> Text { "{@name}.csv" }
@@ -39,6 +39,10 @@ pub fn Sheet.each_row(self, text: Str, handle: fn(Row) fails BadRow) -> List<Tex
         1 => {}
         else => fail csv.ParseError { line: reader.line, kind: :duplicate_column }
       }
+    }
+
+    if @optional_columns.words().any(column => names.count(name => name == column) > 1) {
+      fail csv.ParseError { line: reader.line, kind: :duplicate_column }
     }
 
     if not complaints.is_empty() { return complaints }
@@ -105,6 +109,12 @@ pub fn Row.whole_number(self, column: Str, largest: Int) -> Int {
 
   if @text(column).parse_digits(10) is some(number) and number <= largest { return number }
   fail @invalid(column, "a whole number in plain digits, up to {largest.with_commas()}")
+}
+
+// Returns none if the cell is blank, or the file has no such column.
+pub fn Row.optional_whole_number(self, column: Str, largest: Int) -> Int? {
+  if not @names.has(column) or @cell(column).is_empty() { return none }
+  @whole_number(column, largest)
 }
 
 pub fn Row.day(self, column: Str) -> Day {
