@@ -1,0 +1,59 @@
+// Solves linear equations exactly, in whole numbers, by Bareiss's elimination.
+//
+// No rows are swapped, so no square at a matrix's top left may have a determinant of 0.
+import big { Integer }
+
+pub fn determinant(take square: List<List<Integer>>) -> Integer { eliminate(edit square) }
+
+// Each row has a factor for each unknown, and then what they add up to. The unknowns have to be
+// whole numbers, as they are if every sum is a multiple of the determinant.
+pub fn solve(take rows: List<List<Integer>>) -> List<Integer> {
+  _ = eliminate(edit rows)
+  size = rows.size
+  var unknowns = List.filled(size, Integer.from_int(0))
+  for at, row in reverse rows {
+    var rest = copy row[size]
+    for column in at + 1..size {
+      if not row[column].is_zero() { rest = rest.sub(row[column].mul(unknowns[column])) }
+    }
+
+    unknowns[at] = divide_exactly(rest, row[at])
+  }
+
+  unknowns
+}
+
+// Makes the rows triangular, and returns the determinant. What's left below the diagonal means
+// nothing.
+fn eliminate(edit rows: [List<Integer>]) -> Integer {
+  // The textbook scales every row at every step. To keep a sparse matrix quick, a row is left alone
+  // until it's needed, and `scales` has the pivot of the last step that changed it.
+  var pivot = Integer.from_int(1)
+  var scales = List.filled(rows.size, pivot)
+  for step in 0..rows.size {
+    if scales[step] != pivot {
+      for edit cell in rows[step][step..] { cell = divide_exactly(cell.mul(pivot), scales[step]) }
+    }
+
+    above = copy rows[step]
+    pivot = above[step]
+    for below in step + 1..rows.size {
+      edit row = rows[below]
+      if row[step].is_zero() { continue }
+      for column in step + 1..row.size {
+        crossed = row[column].mul(pivot).sub(row[step].mul(above[column]))
+        row[column] = divide_exactly(crossed, scales[below])
+      }
+
+      scales[below] = pivot
+    }
+  }
+
+  pivot
+}
+
+fn divide_exactly(number: Integer, divisor: Integer) -> Integer {
+  division = number.div_rem_floor(divisor) else panic("no pivot is 0")
+  if not division.remainder.is_zero() { panic("each division comes out whole") }
+  division.quotient
+}
