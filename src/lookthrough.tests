@@ -1,0 +1,43 @@
+import ./equity { Portion }
+
+fn held(total: i128, portions: [(CompanyId, i128)]) -> Equity {
+  Equity { total, portions: portions.map(((holder, equity)) => Portion { holder, equity }) }
+}
+
+// Company 0 is the parent. Returns the others' interests in their lowest terms.
+fn interests(equities: [Equity]) -> Text {
+  answer = solve(equities, 0)
+  answer.numerators[1..]
+    .map(numerator => {
+      common = numerator.magnitude.gcd(answer.denominator.magnitude).to_integer()
+      above = numerator.div_rem_floor(common) else panic("a denominator isn't 0")
+      below = answer.denominator.div_rem_floor(common) else panic("a denominator isn't 0")
+      "{above.quotient}/{below.quotient}"
+    })
+    .join(" ")
+}
+
+test "interests multiply down a chain and add up across it, in any order" {
+  equities = [Equity {}, held(10, [(2, 5), (0, 1)]), held(3, [(3, 1)]), held(5, [(0, 1), (0, 2)])]
+  expect interests(equities) == "1/5 1/5 3/5"
+}
+
+test "all the sums in a circle hold at once" {
+  expect interests([Equity {}, held(100, [(0, 60), (2, 20)]), held(100, [(1, 70)])])
+    == "30/43 21/43"
+}
+
+test "a circle with no outside holder is all the parent's, however little the parent holds" {
+  total: i128 = 1_000_000_000_000_000_000_000_000
+  expect interests([Equity {}, held(total, [(0, 1), (2, total - 1)]), held(total, [(1, total)])])
+    == "1/1 1/1"
+}
+
+test "a circle that the parent's equity doesn't lead to has no interest to pass on" {
+  equities = [Equity {}, held(9, [(2, 9)]), held(7, [(1, 7)]), held(4, [(2, 3), (0, 1)])]
+  expect interests(equities) == "0/1 0/1 1/4"
+}
+
+test "shares held in the parent change nothing" {
+  expect interests([held(10, [(1, 9)]), held(10, [(0, 6)])]) == "3/5"
+}
