@@ -6,7 +6,9 @@ import time
 import ./check_report
 import ./findings { Findings, is_sound }
 import ./group_report
+import ./interest_report
 import ./load { Files, Refused, load }
+import ./page { dissolution }
 import ./period { Day, Period, end_of_time, start_of_time }
 import ./register { CompanyId, Register }
 import ./sheet { Sheet }
@@ -18,6 +20,7 @@ type Command =
   | check(folder: cli.File, Days)  // report misclassified companies, excess shares and stale stakes
   | group(folder: cli.File, OneDay)  // list the controlled companies, and the holdings in each
   | explain(folder: cli.File, company: Text, OneDay)  // show why a company is controlled, or isn't
+  | interests(folder: cli.File, OneDay)  // list the parent's interest in each company, as CSV
 
 data Days {
   parent: Text,      // the company at the head of the group
@@ -104,6 +107,14 @@ fn check(register: Register, options: Days) -> Outcome {
   Outcome { report: check_report.write(register, findings), exit_code }
 }
 
+fn list_interests(register: Register, options: OneDay) -> Outcome {
+  survey = survey_on(register, options)
+  parent = register.companies[survey.parent]
+  if not parent.exists_on(survey.day) { fail Refused { complaints: [dissolution(parent)] } }
+  report = interest_report.write(survey)
+  Outcome { report: report.text, exit_code: if report.has_notes { exit_findings } else { 0 } }
+}
+
 fn run(command: Command) -> Outcome {
   match command {
     :check(folder, options) => check(read_register(folder.path()), options)
@@ -116,6 +127,7 @@ fn run(command: Command) -> Outcome {
       survey = survey_on(register, options)
       Outcome { report: group_report.explain(survey, find_company(register, company)) }
     }
+    :interests(folder, options) => list_interests(read_register(folder.path()), options)
   }
 }
 

@@ -596,3 +596,313 @@ test "shares count twice unless the seller's row ends before the buyer's begins"
       == prints("Checked 4 companies and 3 holdings: no findings.")
   })
 }
+
+// The example's thresholds are kept, and nothing is declared.
+fn write_register(companies: Str, classes: Str, holdings: Str) {
+  write_file("r/companies.csv", "company,name,dissolved\n{companies}\n")
+  write_file("r/classes.csv", "{classes}\n")
+  write_file("r/holdings.csv", "holder,company,class,shares,from,to\n{holdings}\n")
+  write_file("r/statuses.csv", "company,status,from,to\n")
+}
+
+const year_end_interests = "interests r --parent P --on 2024-12-31"
+
+test "interests looks through members, but not through an associate" with scenarios {
+  with_example(() => {
+    write_register(
+      companies: """
+        P,Parent,
+        A,Alpha,
+        B,Beta,
+        G,"Gamma, ""Old"" & Sons",
+        D,,
+        E,Epsilon,
+        F,Phi,
+        """,
+      classes: """
+        company,class,votes_per_share,issued,from,to
+        A,ord,1,1000,2020-01-01,
+        B,ord,1,500,2020-01-01,
+        G,ord,1,900,2020-01-01,
+        D,ord,1,100,2020-01-01,
+        E,ord,1,100,2020-01-01,
+        F,ord,1,100,2020-01-01,
+        """,
+      holdings: """
+        P,A,ord,600,2020-01-01,
+        A,B,ord,500,2020-01-01,
+        B,G,ord,300,2020-01-01,
+        G,D,ord,90,2020-01-01,
+        P,D,ord,10,2020-01-01,
+        G,E,ord,100,2020-01-01,
+        P,F,ord,100,2020-01-01,2024-12-30
+        """,
+    )
+    expect run_command(year_end_interests) == prints("""
+      company,name,status,controlled,votes,direct,interest,minority,rows,note
+      A,Alpha,subsidiary,yes,60.0000,60.0000,60.0000,40.0000,2,
+      B,Beta,wholly owned,yes,100.0000,0.0000,60.0000,40.0000,3,
+      G,"Gamma, ""Old"" & Sons",associate,no,33.3333,0.0000,20.0000,,4,
+      D,,none,no,10.0000,10.0000,10.0000,,6,
+      """)
+  })
+}
+
+test "interests makes all the sums in a circle hold at once" with scenarios {
+  with_example(() => {
+    write_register(
+      companies: """
+        P,Parent,
+        A,Alpha,
+        B,Beta,
+        G,Gamma,
+        D,Delta,
+        """,
+      classes: """
+        company,class,votes_per_share,issued,from,to
+        P,ord,1,100,2020-01-01,
+        A,ord,1,100,2020-01-01,
+        B,ord,1,100,2020-01-01,
+        G,ord,1,100,2020-01-01,
+        D,ord,1,100,2020-01-01,
+        """,
+      holdings: """
+        P,A,ord,60,2020-01-01,
+        B,A,ord,20,2020-01-01,
+        A,B,ord,70,2020-01-01,
+        D,G,ord,40,2020-01-01,
+        P,G,ord,60,2020-01-01,
+        G,D,ord,100,2020-01-01,
+        A,P,ord,10,2020-01-01,
+        """,
+    )
+    expect run_command(year_end_interests) == prints("""
+      company,name,status,controlled,votes,direct,interest,minority,rows,note
+      A,Alpha,subsidiary,yes,80.0000,60.0000,69.7674,30.2326,2 3,
+      B,Beta,subsidiary,yes,70.0000,0.0000,48.8372,51.1628,4,
+      G,Gamma,wholly owned,yes,100.0000,60.0000,100.0000,0.0000,5 6,
+      D,Delta,wholly owned,yes,100.0000,0.0000,100.0000,0.0000,7,
+      """)
+  })
+}
+
+test "interests weighs each class as that day's row does" with scenarios {
+  with_example(() => {
+    write_register(
+      companies: """
+        P,Parent,
+        A,Alpha,
+        B,Beta,
+        O,Old Fleet,2023-06-30
+        """,
+      classes: """
+        company,class,votes_per_share,issued,from,to,equity_per_share
+        A,founder,10,100,2020-01-01,,
+        A,ord,1,1000,2020-01-01,2023-12-31,1
+        A,ord,1,1000,2024-01-01,,2
+        A,pref,0,5000,2020-01-01,,0
+        B,unit,0,10,2020-01-01,,5
+        O,ord,1,10,2020-01-01,,
+        """,
+      holdings: """
+        P,A,pref,5000,2020-01-01,
+        P,A,ord,100,2020-01-01,
+        A,A,ord,100,2020-01-01,
+        O,A,ord,300,2020-01-01,
+        P,A,founder,100,2020-01-01,
+        A,B,unit,5,2020-01-01,
+        P,O,ord,10,2020-01-01,
+        """,
+    )
+    expect run_command(year_end_interests) == prints("""
+      company,name,status,controlled,votes,direct,interest,minority,rows,note
+      A,Alpha,subsidiary,yes,57.8947,15.7894,15.7894,84.2106,2 3 6,
+      B,Beta,none,no,,0.0000,7.8947,,7,
+      """)
+  })
+}
+
+test "a circle that the parent has no equity in gives it no interest" with scenarios {
+  with_example(() => {
+    write_register(
+      companies: """
+        P,Parent,
+        A,Alpha,
+        B,Beta,
+        G,Gamma,
+        """,
+      classes: """
+        company,class,votes_per_share,issued,from,to,equity_per_share
+        A,golden,1,1,2020-01-01,,0
+        A,ord,0,100,2020-01-01,,1
+        B,ord,1,100,2020-01-01,,1
+        G,ord,1,100,2020-01-01,,1
+        """,
+      holdings: """
+        P,A,golden,1,2020-01-01,
+        B,A,ord,100,2020-01-01,
+        A,B,ord,100,2020-01-01,
+        B,G,ord,75,2020-01-01,
+        P,G,ord,25,2020-01-01,
+        """,
+    )
+    expect run_command(year_end_interests) == prints("""
+      company,name,status,controlled,votes,direct,interest,minority,rows,note
+      A,Alpha,wholly owned,yes,100.0000,0.0000,0.0000,100.0000,2 3,
+      B,Beta,wholly owned,yes,100.0000,0.0000,0.0000,100.0000,4,
+      G,Gamma,wholly owned,yes,100.0000,25.0000,25.0000,75.0000,5 6,
+      """)
+  })
+}
+
+test "interests says why a figure can't be known, and exits with 1" with scenarios {
+  with_example(() => {
+    write_register(
+      companies: """
+        P,Parent,
+        G,Gamma,
+        B,Beta,
+        A,Alpha,
+        N,Nominal,
+        L,Lapsed,
+        S,Sound,
+        X,Outsider,
+        """,
+      classes: """
+        company,class,votes_per_share,issued,from,to,equity_per_share
+        A,ord,1,100,2020-01-01,,
+        B,ord,1,100,2020-01-01,,
+        G,ord,1,100,2020-01-01,,
+        N,ord,1,2,2020-01-01,,0
+        L,ord,1,100,2020-01-01,2023-12-31,
+        S,ord,1,100,2020-01-01,,
+        S,pref,0,10,2020-01-01,,0
+        """,
+      holdings: """
+        P,A,ord,80,2020-01-01,
+        X,A,ord,30,2020-01-01,
+        A,B,ord,100,2020-01-01,
+        A,G,ord,10,2020-01-01,
+        B,G,ord,20,2020-01-01,
+        P,N,ord,2,2020-01-01,
+        P,L,ord,100,2020-01-01,
+        P,S,ord,70,2020-01-01,
+        A,S,pref,20,2020-01-01,
+        L,S,ord,30,2020-01-01,
+        """,
+    )
+    expect run_command(year_end_interests) == finds("""
+      company,name,status,controlled,votes,direct,interest,minority,rows,note
+      G,Gamma,associate,no,30.0000,,,,5 6,depends on B
+      B,Beta,wholly owned,yes,100.0000,,,,4,depends on A
+      A,Alpha,subsidiary,yes,80.0000,,,,2,overallocated
+      N,Nominal,wholly owned,yes,100.0000,,,,7,no equity
+      L,Lapsed,none,no,,,,,8,overallocated
+      S,Sound,subsidiary,yes,70.0000,70.0000,70.0000,30.0000,9 10,
+      """)
+  })
+}
+
+test "interests is exact with the largest numbers" with scenarios {
+  with_example(() => {
+    write_register(
+      companies: """
+        P,Parent,
+        A,Alpha,
+        B,Beta,
+        """,
+      classes: """
+        company,class,votes_per_share,issued,from,to,equity_per_share
+        A,ord,1,1000000000000000,2020-01-01,,1000000000
+        A,tiny,0,1,2020-01-01,,1
+        B,ord,1,1000000000000000,2020-01-01,,1000000000
+        """,
+      holdings: """
+        P,A,ord,1000000000000000,2020-01-01,
+        A,B,ord,500000000000000,2020-01-01,
+        """,
+    )
+    expect run_command(year_end_interests) == prints("""
+      company,name,status,controlled,votes,direct,interest,minority,rows,note
+      A,Alpha,wholly owned,yes,100.0000,99.9999,99.9999,0.0001,2,
+      B,Beta,associate,no,50.0000,0.0000,49.9999,,3,
+      """)
+  })
+}
+
+test "equity that can't be understood refuses the register in every command" with scenarios {
+  with_example(() => {
+    write_register(
+      companies: """
+        P,Parent,
+        A,Alpha,
+        """,
+      classes: """
+        company,class,votes_per_share,issued,from,to,equity_per_share
+        A,ord,1,100,2020-01-01,,0.5
+        """,
+      holdings: """
+        P,A,ord,100,2020-01-01,
+        """,
+    )
+    command = each(
+      "check r",
+      "group r --on 2024-12-31",
+      "explain r A --on 2024-12-31",
+      "interests r --on 2024-12-31",
+    )
+
+    expect run_command("{command} --parent P") == refuses(
+      `classes.csv row 2: equity_per_share is "0.5", but must be a whole number in plain digits, `
+        + "up to 1,000,000,000"
+    )
+  })
+}
+
+test "interests refuses a parent that's dissolved or isn't listed" with scenarios {
+  with_example(() => {
+    write_register(
+      companies: """
+        P,Parent,2024-12-30
+        A,Alpha,
+        """,
+      classes: """
+        company,class,votes_per_share,issued,from,to,equity_per_share
+        A,ord,1,100,2020-01-01,,1
+        """,
+      holdings: """
+        P,A,ord,100,2020-01-01,
+        """,
+    )
+    expect run_command(year_end_interests)
+      == refuses("P was dissolved on 2024-12-30 (companies.csv row 2)")
+    expect run_command("interests r --parent P --on 2024-12-30").exit_code == 0
+    expect run_command("interests r --parent ZZ --on 2024-12-30")
+      == refuses(`"ZZ" isn't listed in companies.csv`)
+  })
+}
+
+test "interests quotes a code wherever it's printed, and shows votes as recorded" with scenarios {
+  with_example(() => {
+    write_register(
+      companies: "P,,\n\"A,1\",\"Two\nlines\",\nB,,",
+      classes: """
+        company,class,votes_per_share,issued,from,to
+        "A,1",ord,1,10,2020-01-01,
+        B,ord,1,10,2020-01-01,
+        """,
+      holdings: """
+        P,"A,1",ord,14,2020-01-01,
+        "A,1",B,ord,1,2020-01-01,
+        """,
+    )
+    expect run_command(year_end_interests) == finds("""
+      company,name,status,controlled,votes,direct,interest,minority,rows,note
+      "A,1","Two
+      lines",wholly owned,yes,140.0000,,,,2,overallocated
+      B,,none,no,10.0000,,,,3,"depends on A,1"
+      """)
+    expect run_command("interests r --parent B --on 2024-12-31")
+      == prints("company,name,status,controlled,votes,direct,interest,minority,rows,note")
+  })
+}
