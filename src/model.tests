@@ -13,7 +13,16 @@ pub const last_day = 9
 pub const first_row = 2
 
 pub data Days { first: Int, last: Int }
-pub data IssueRow { company: Int, class: Int, votes_each: Int, issued: Int, days: Days }
+
+pub data IssueRow {
+  company: Int,
+  class: Int,
+  votes_each: Int,
+  equity_each: Int = 1,
+  issued: Int,
+  days: Days,
+}
+
 pub data HoldingRow { holder: Int, company: Int, class: Int, shares: Int, days: Days }
 pub data StatusRow { company: Int, status: Text, days: Days }
 
@@ -77,6 +86,28 @@ pub fn World.random(seed: u64) -> World {
     })
   }
 
+  for edit issue in world.issues { issue.equity_each = [0, 1, 1, 2][rng.below(4)] }
+  world
+}
+
+// Most random registers are overallocated somewhere, which hides the interests. This one has more
+// holdings, and nearly always issues enough shares for them on one day, often with none to spare.
+pub fn World.random_tangle(seed: u64, day: Int) -> World {
+  var world = World.random(seed), rng = random.new(~seed)
+  days = Days { first: 0, last: last_day }
+  for company in 1..company_count {
+    // An earlier company holds a large stake, and any company a small one.
+    for (holder, most) in [(rng.below(company), 30), (rng.below(company_count), 6)] {
+      world.holdings.push(HoldingRow { holder, company, class: 0, shares: rng.below(most), days })
+    }
+  }
+
+  for at in 0..world.issues.size {
+    issue = copy world.issues[at]
+    if not issue.days.has(day) or rng.below(20) == 0 { continue }
+    world.issues[at].issued += world.excess(issue.company, issue.class, day) + rng.below(4) / 2
+  }
+
   world
 }
 
@@ -96,9 +127,12 @@ pub fn World.files(self) -> Files {
       "whole,at least 100%,yes",
       "subsidiary,{@rule.wording},yes",
     ]),
-    classes: sheet("company,class,votes_per_share,issued,from,to", @issues.map(row => {
-      "C{row.company},{row.class},{row.votes_each},{row.issued},{row.days.cells()}"
-    })),
+    classes: sheet(
+      "company,class,votes_per_share,issued,from,to,equity_per_share",
+      @issues.map(row => {
+        "C{row.company},{row.class},{row.votes_each},{row.issued},{row.days.cells()},{row.equity_each}"
+      }),
+    ),
     holdings: sheet("holder,company,class,shares,from,to", @holdings.map(row => {
       "C{row.holder},C{row.company},{row.class},{row.shares},{row.days.cells()}"
     })),
