@@ -1,0 +1,96 @@
+#!/usr/bin/env python3
+"""Runs $PROGRAM's `interests` on 1,000 companies, with the largest numbers that a register allows."""
+import csv
+import os
+import random
+import resource
+import subprocess
+import sys
+
+COUNT = 1000
+CIRCLE = 40
+SECONDS = 10
+
+# A register is a list with each company's (issued, equity_per_share, [(holder, shares)]). The first
+# company is the parent.
+
+
+def write_register(folder, register):
+    sheets = {
+        "companies": ["company,name,dissolved"] + [f"C{i},," for i in range(len(register))],
+        "thresholds": ["status,votes,control", "subsidiary,more than 50%,yes"],
+        "classes": ["company,class,votes_per_share,issued,equity_per_share,from,to"],
+        "holdings": ["holder,company,class,shares,from,to"],
+        "statuses": ["company,status,from,to"],
+    }
+    for i, (issued, weight, stakes) in enumerate(register):
+        sheets["classes"].append(f"C{i},A,1,{issued},{weight},2020-01-01,")
+        sheets["holdings"] += [f"C{holder},C{i},A,{shares},2020-01-01," for holder, shares in stakes]
+    os.makedirs(folder, exist_ok=True)
+    for name, rows in sheets.items():
+        with open(f"{folder}/{name}.csv", "w") as file:
+            file.write("\n".join(rows) + "\n")
+
+
+def chain(small_holders, outside=10**12):
+    """Each company is controlled by the one before it, and `small_holders(i)` hold up to 1% each."""
+    register = [(1, 1, [])]
+    for i in range(1, COUNT + 1):
+        issued = 10**15 - rng.randrange(10**13)
+        stakes = [(holder, rng.randrange(1, 10**13)) for holder in small_holders(i) if holder != i]
+        rest = issued - sum(shares for _, shares in stakes) - rng.randint(0, outside)
+        register.append((issued, 10**9 - rng.randrange(10**6), stakes + [(i - 1, rest)]))
+    return register
+
+
+def circle_of(i):
+    first = (i - 1) // CIRCLE * CIRCLE + 1
+    return range(first, first + CIRCLE)
+
+
+def earlier(i):
+    return [rng.randrange(i) for _ in range(20)]
+
+
+def by_repeating_the_sums(register):
+    """Starts from nothing, and applies the ticket's sum to 60 places until nothing changes."""
+    one = 10**60
+    interests = [one] + [0] * COUNT
+    while True:
+        before = list(interests)
+        for i, (issued, _, stakes) in list(enumerate(register))[1:]:
+            interests[i] = sum(shares * interests[holder] for holder, shares in stakes) // issued
+        if interests == before:
+            return [interest * 10**6 // one for interest in interests[1:]]
+
+
+def processor_time():
+    usage = resource.getrusage(resource.RUSAGE_CHILDREN)
+    return usage.ru_utime + usage.ru_stime
+
+
+def check(name, register, expected=None):
+    write_register(name, register)
+    started = processor_time()
+    command = [os.environ["PROGRAM"], "interests", name, "--parent", "C0", "--on", "2024-12-31"]
+    report = subprocess.run(command, stdout=subprocess.PIPE, text=True, check=True).stdout
+    seconds = processor_time() - started
+    print(f"{name}: {seconds:.1f} s")
+    printed = [int(row["interest"].replace(".", "")) for row in csv.DictReader(report.splitlines())]
+    if printed != (expected or by_repeating_the_sums(register)):
+        sys.exit(f"{name}: the interests are wrong")
+    if seconds > SECONDS:
+        sys.exit(f"{name} may only take {SECONDS} s")
+
+
+rng = random.Random(1)
+check("circle-on-top", chain(lambda i: circle_of(i) if i <= CIRCLE else earlier(i)))
+check("circle-below", chain(lambda i: circle_of(i) if i > COUNT - CIRCLE else earlier(i)))
+check("all-in-circles", chain(circle_of))
+
+# With no outside holder, every interest is exactly 100%. One share less, and none of them is.
+closed = chain(lambda i: circle_of(i) if i <= CIRCLE else earlier(i), outside=0)
+check("no-outsider", closed, [1_000_000] * COUNT)
+issued, weight, stakes = closed[1]
+closed[1] = (issued + 1, weight, stakes)
+check("one-outsider", closed, [999_999] * COUNT)
