@@ -16,7 +16,7 @@ pub data Ballot {
   overallocated_classes: List<Size> = [],
 }
 
-spec fn shares_held(holdings: [Holding], holder: CompanyId, day: Day) -> Int {
+pub spec fn shares_held(holdings: [Holding], holder: CompanyId, day: Day) -> Int {
   holdings.sum(holding => {
     if holding.holder == holder and holding.period.covers(day) { holding.shares } else { 0 }
   })

@@ -7,13 +7,41 @@ pub data Trail { steps: List<Size?> }
 
 pub fn Trail.has(self, company: CompanyId) -> Bool { @steps.get(company) is some(some(_)) }
 
+pub spec fn Trail.had_before(self, company: CompanyId, step: Int) -> Bool {
+  @steps.get(company) is some(some(joined)) and joined < step
+}
+
+// Each company on it is a start, or has a holder that's nearer to one. So a circle can't put itself
+// on the trail.
+spec fn Trail.is_founded(self, equities: [Equity], starts: [Bool]) -> Bool {
+  @steps.size == equities.size == starts.size and every id, equity in equities {
+    match @steps[id] {
+      some(step) => starts[id] or equity.portions.any(portion => @had_before(portion.holder, step))
+      none => not starts[id]
+    }
+  }
+}
+
+// Whether it has just the companies that these starts lead to.
+pub spec fn Trail.is_from(self, equities: [Equity], starts: [Bool]) -> Bool {
+  @is_founded(equities, starts) and every id, equity in equities {
+    if equity.portions.any(portion => @has(portion.holder)) { @has(id) }
+  }
+}
+
 // `equities` and `starts` have one item for each company.
 pub fn Trail.follow(equities: [Equity], starts: [Bool]) -> Trail {
   require starts.size == equities.size
+  claim result.is_from(equities, starts)
 
   var trail = Trail { steps: List.filled_by(starts.size, id => if starts[id] { 0 } else { none }) }
   var step: Size = 1
   loop {
+    invariant trail.is_founded(equities, starts)
+    invariant every joined in trail.steps {
+      if joined is some(earlier) { earlier < step }
+    }
+
     next = trail.next_step(equities, step)
     if next == trail { return trail }
     trail = next
