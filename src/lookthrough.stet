@@ -1,22 +1,92 @@
 // Works out the parent's exact interest in every company, looking through the members that hold it.
 import big { Integer }
 import graph { Graph }
-import ./equity { Equity }
+import ./equity { Equity, Portion }
 import ./matrix
 import ./register { CompanyId }
 import ./trail { Trail }
+
+part proofs/lookthrough
 
 // An interest for each company. They share a denominator, so they add up with no common factors to
 // find, which would be slow in a long chain.
 pub data Fractions { numerators: List<Integer>, denominator: Integer }
 
-// `equities` has one for each company, and none may have more of its equity held than there is.
+pub spec fn Fractions.above(self, id: Int) -> Int { @numerators.get(id)?.value() else 0 }
+pub spec fn Fractions.below(self) -> Int { @denominator.value() }
+
+// Whether the parent has all of itself, nothing is negative, and every other company's interest is
+// the sum of each holder's fraction of its equity, times the interest in that holder.
+pub spec fn Fractions.fits(self, equities: [Equity], parent: CompanyId) -> Bool {
+  @numerators.size == equities.size
+    and @below() > 0
+    and @above(parent) == @below()
+    and every id, equity in equities {
+      @above(id) >= 0
+        and (id == parent
+          or equity.total * @above(id)
+            == equity.portions.sum(portion => portion.equity * @above(portion.holder)))
+    }
+}
+
+pub spec fn Fractions.is_smallest(self, equities: [Equity], parent: CompanyId) -> Bool {
+  @fits(equities, parent) and every other: Fractions {
+    if other.fits(equities, parent) {
+      every id in 0..equities.size { @above(id) * other.below() <= other.above(id) * @below() }
+    }
+  }
+}
+
+// `equities` has one for each company.
 pub fn solve(equities: [Equity], parent: CompanyId) -> Fractions {
+  require parent < equities.size
+  proved require every equity in equities { equity.rest() >= 0 }
+  claim result.is_smallest(equities, parent)
+
   // The smallest answer gives nothing to a company that the parent's equity doesn't lead to. The
   // rest have only one answer, so none of their matrices has a determinant of 0.
-  trail = Trail.follow(equities, List.filled_by(equities.size, id => id == parent))
-  circles = holders_first(equities, parent)
-    .filter(circle => { circle[0] != parent and trail.has(circle[0]) })
+  starts = List.filled_by(equities.size, id => id == parent)
+  trail = Trail.follow(equities, starts)
+  answer = propose(equities, parent, trail)
+  if not answer.passes_check(equities, parent, trail) { panic("the interests fit their sums") }
+  prove every other: Fractions {
+    if other.fits(equities, parent) {
+      every id in 0..equities.size {
+        answer.above(id) * other.below() <= other.above(id) * answer.below()
+      }
+    }
+  } by {
+    no_answer_is_smaller(equities, parent, starts, trail, answer, other)
+  }
+
+  answer
+}
+
+// The elimination isn't proved, so its answer is put back into every sum.
+fn Fractions.passes_check(self, equities: [Equity], parent: CompanyId, trail: Trail) -> Bool {
+  require parent < equities.size == @numerators.size
+  claim if result { @fits(equities, parent) and @keeps_to(trail, equities.size) }
+
+  if @denominator.sign() <= 0 or @numerators[parent] != @denominator { return false }
+  for id, equity in equities {
+    numerator = @numerators[id]
+    if numerator.sign() < 0 or not (trail.has(id) or numerator.is_zero()) { return false }
+    if id == parent { continue }
+    if numerator.mul(Integer.from_i128(equity.total)) != passed_on(equity, @numerators) {
+      return false
+    }
+  }
+
+  true
+}
+
+spec fn Fractions.keeps_to(self, trail: Trail, count: Size) -> Bool {
+  every id in 0..count { trail.has(id) or @above(id) == 0 }
+}
+
+fn propose(equities: [Equity], parent: CompanyId, trail: Trail) -> Fractions {
+  circles =
+    holders_first(equities, parent).filter(circle => circle[0] != parent and trail.has(circle[0]))
 
   var denominator = Integer.from_int(1)
   for circle in circles {
@@ -59,6 +129,10 @@ fn factors(equities: [Equity], circle: [Int]) -> List<List<Integer>> {
 
 // Each portion of a company's equity, times its holder's numerator.
 fn passed_on(equity: Equity, numerators: [Integer]) -> Integer {
+  claim result.value() == equity.portions.sum(
+    portion => portion.equity * (numerators.get(portion.holder)?.value() else 0)
+  )
+
   var sum = Integer.from_int(0)
   for portion in equity.portions {
     sum = sum.add(numerators[portion.holder].mul(Integer.from_i128(portion.equity)))

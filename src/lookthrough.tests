@@ -41,3 +41,22 @@ test "a circle that the parent's equity doesn't lead to has no interest to pass 
 test "shares held in the parent change nothing" {
   expect interests([held(10, [(1, 9)]), held(10, [(0, 6)])]) == "3/5"
 }
+
+test "the check refuses an answer that's wrong, or isn't the smallest" {
+  equities = [Equity {}, held(4, [(0, 1)]), held(1, [(3, 1)]), held(1, [(2, 1)])]
+  trail = Trail.follow(equities, [true, false, false, false])
+  (numerators, denominator, is_right) = each(
+    ([4, 1, 0, 0], 4, true),
+    ([4, 2, 0, 0], 4, false),
+    ([4, 1, 0, 0], 8, false),
+    ([4, 1, 3, 3], 4, false),
+    ([0, 0, 0, 0], 0, false),
+  )
+
+  answer = Fractions {
+    numerators: numerators.map(numerator => Integer.from_int(numerator)),
+    denominator: Integer.from_int(denominator),
+  }
+
+  expect answer.passes_check(equities, 0, trail) == is_right
+}
