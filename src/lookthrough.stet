@@ -4,7 +4,7 @@ import graph { Graph }
 import ./equity { Equity, Portion }
 import ./matrix
 import ./register { CompanyId }
-import ./trail { Trail }
+import ./trail { Trail, circles_stay_off, is_closed }
 
 part proofs/lookthrough
 
@@ -37,11 +37,20 @@ pub spec fn Fractions.is_smallest(self, equities: [Equity], parent: CompanyId) -
   }
 }
 
+// Whether it gives nothing to companies whose equity the group only holds through one another.
+pub spec fn Fractions.skips_circles(self, equities: [Equity], parent: CompanyId) -> Bool {
+  every circle: List<CompanyId> {
+    if is_closed(circle, equities) and not circle.has(parent) {
+      every id in circle { @above(id) == 0 }
+    }
+  }
+}
+
 // `equities` has one for each company.
 pub fn solve(equities: [Equity], parent: CompanyId) -> Fractions {
   require parent < equities.size
   proved require every equity in equities { equity.rest() >= 0 }
-  claim result.is_smallest(equities, parent)
+  claim result.is_smallest(equities, parent) and result.skips_circles(equities, parent)
 
   // The smallest answer gives nothing to a company that the parent's equity doesn't lead to. The
   // rest have only one answer, so none of their matrices has a determinant of 0.
@@ -57,6 +66,14 @@ pub fn solve(equities: [Equity], parent: CompanyId) -> Fractions {
     }
   } by {
     no_answer_is_smaller(equities, parent, starts, trail, answer, other)
+  }
+
+  prove every circle: List<CompanyId> {
+    if is_closed(circle, equities) and not circle.has(parent) {
+      every id in circle { not trail.has(id) }
+    }
+  } by {
+    circles_stay_off(trail, equities, starts, circle)
   }
 
   answer

@@ -59,3 +59,44 @@ fn Trail.next_step(self, equities: [Equity], step: Size) -> Trail {
 
   Trail { steps }
 }
+
+// Whether every portion of these companies' equity is held by one of them.
+pub spec fn is_closed(circle: [CompanyId], equities: [Equity]) -> Bool {
+  every id, equity in equities {
+    if circle.has(id) { equity.portions.all(portion => circle.has(portion.holder)) }
+  }
+}
+
+pub proof fn circles_stay_off(
+  trail: Trail,
+  equities: [Equity],
+  starts: [Bool],
+  circle: [CompanyId],
+) {
+  require trail.is_from(equities, starts) and is_closed(circle, equities)
+  require every id, is_start in starts { not (is_start and circle.has(id)) }
+  claim every id in circle { not trail.has(id) }
+
+  prove every id in circle { not trail.has(id) } by {
+    if trail.steps.get(id) is some(some(step)) {
+      none_joined_before(trail, equities, starts, circle, step + 1)
+    }
+  }
+}
+
+proof fn none_joined_before(
+  trail: Trail,
+  equities: [Equity],
+  starts: [Bool],
+  circle: [CompanyId],
+  step: Int,
+) {
+  require step >= 0 and trail.is_from(equities, starts) and is_closed(circle, equities)
+  require every id, is_start in starts { not (is_start and circle.has(id)) }
+  claim every id in circle { not trail.had_before(id, step) }
+  decreases step
+
+  if step > 0 {
+    none_joined_before(trail, equities, starts, circle, step - 1)
+  }
+}
