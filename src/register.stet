@@ -78,6 +78,25 @@ pub spec fn Company.is_same_on(self, day: Day, other: Day) -> Bool {
     and @declarations.all(listed => listed.period.covers(day) == listed.period.covers(other))
 }
 
+// Whether the rows are the same, apart from their equity.
+pub spec fn ShareClass.is_reweighted(self, other: ShareClass) -> Bool {
+  @holdings == other.holdings and @issues.size == other.issues.size and every at, issue in @issues {
+    other.issues[at] == Issue { ..issue, equity_per_share: other.issues[at].equity_per_share }
+  }
+}
+
+pub spec fn Company.is_reweighted(self, other: Company) -> Bool {
+  @dissolved == other.dissolved
+    and @classes.size == other.classes.size
+    and every at, class in @classes { class.is_reweighted(other.classes[at]) }
+}
+
+pub spec fn Register.is_reweighted(self, other: Register) -> Bool {
+  @scale == other.scale
+    and @companies.size == other.companies.size
+    and every id, company in @companies { company.is_reweighted(other.companies[id]) }
+}
+
 // Returns the last day before one of the class's rows next begins or ends.
 pub fn ShareClass.steady_until(self, day: Day) -> Day {
   claim result >= day

@@ -1,6 +1,6 @@
 // Where a company stands on one day, defined from the register alone. Nothing here runs: it's what
 // the claims about the group and the findings are measured against.
-import ./ballot { Ballot, Stake, stakes_on, total_on }
+import ./ballot { Ballot, Stake, equity_changes_no_ballot, stakes_on, total_on }
 import ./control { Group, is_complete, is_founded, pooled, pooled_before, votes_from_outside }
 import ./period { Day }
 import ./register { CompanyId, Register }
@@ -69,7 +69,7 @@ pub spec fn is_grown(
     and is_complete(group, ballots, control)
 }
 
-// A slip in these definitions would pass into every claim that uses them. So the two lemmas below
+// A slip in these definitions would pass into every claim that uses them. So the lemmas below
 // say what they must never allow.
 pub proof fn the_dissolved_stay_outside(
   register: Register,
@@ -102,5 +102,42 @@ spec fn needs_its_own_votes(circle: [CompanyId], register: Register, day: Day) -
       votes = votes_from_outside(circle, stakes_on(company, id, day))
       not reaches(register.scale.control.threshold, votes, total_on(company, id, day))
     }
+  }
+}
+
+pub proof fn equity_changes_no_standing(
+  register: Register,
+  other: Register,
+  parent: CompanyId,
+  day: Day,
+) {
+  require register.is_reweighted(other)
+  claim every id: CompanyId {
+    is_inside(register, parent, day, id) == is_inside(other, parent, day, id)
+  }
+
+  claim every id: CompanyId {
+    status_on(register, parent, day, id) == status_on(other, parent, day, id)
+  }
+
+  prove every id, company in register.companies {
+    stakes_on(company, id, day) == stakes_on(other.companies[id], id, day)
+      and total_on(company, id, day) == total_on(other.companies[id], id, day)
+  } by {
+    equity_changes_no_ballot(company, other.companies[id], id, day)
+  }
+
+  prove every id: CompanyId, steps: Size {
+    is_reached(register, parent, day, id, steps) == is_reached(other, parent, day, id, steps)
+  } by {
+    equity_changes_no_step(register, other, parent, day, steps)
+  }
+
+  prove every id: CompanyId {
+    is_inside(register, parent, day, id) == is_inside(other, parent, day, id)
+  }
+
+  prove every id: CompanyId {
+    group_votes(register, parent, day, id) == group_votes(other, parent, day, id)
   }
 }

@@ -117,3 +117,33 @@ proof fn circle_is_not_reached(
     votes_reached(stakes, register, parent, day, steps - 1) <= votes_from_outside(circle, stakes)
   }
 }
+
+proof fn equity_changes_no_step(
+  register: Register,
+  other: Register,
+  parent: CompanyId,
+  day: Day,
+  steps: Int,
+) {
+  require steps >= 0 and register.is_reweighted(other)
+  claim every id: CompanyId {
+    is_reached(register, parent, day, id, steps) == is_reached(other, parent, day, id, steps)
+  }
+
+  decreases steps
+
+  if steps == 0 { return }
+  equity_changes_no_step(register, other, parent, day, steps - 1)
+  prove every id, company in register.companies {
+    stakes = stakes_on(company, id, day)
+    votes_reached(stakes, register, parent, day, steps - 1)
+      == votes_reached(stakes, other, parent, day, steps - 1)
+  }
+
+  prove every id, company in register.companies {
+    stakes_on(company, id, day) == stakes_on(other.companies[id], id, day)
+      and total_on(company, id, day) == total_on(other.companies[id], id, day)
+  } by {
+    equity_changes_no_ballot(company, other.companies[id], id, day)
+  }
+}
