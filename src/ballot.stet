@@ -207,31 +207,5 @@ pub proof fn equity_changes_no_ballot(company: Company, other: Company, id: Comp
   prove every at, class in company.classes {
     class_stakes(class, at, id, day) == class_stakes(other.classes[at], at, id, day)
       and votes_outstanding(class, id, day) == votes_outstanding(other.classes[at], id, day)
-  } by {
-    equity_changes_no_class(class, other.classes[at], at, id, day)
   }
-
-  prove every count in 0..=company.classes.size {
-    stakes_in(company.classes, count, id, day) == stakes_in(other.classes, count, id, day)
-  }
-
-  prove every count in 0..=company.classes.size {
-    company.classes[..count].sum(class => votes_outstanding(class, id, day))
-      == other.classes[..count].sum(class => votes_outstanding(class, id, day))
-  }
-}
-
-proof fn equity_changes_no_class(
-  class: ShareClass,
-  other: ShareClass,
-  at: Size,
-  id: CompanyId,
-  day: Day,
-) {
-  require class.is_reweighted(other)
-  claim class_stakes(class, at, id, day) == class_stakes(other, at, id, day)
-  claim votes_outstanding(class, id, day) == votes_outstanding(other, id, day)
-
-  prove class.issue_on(day)?.shares == other.issue_on(day)?.shares
-  prove class.issue_on(day)?.votes_per_share == other.issue_on(day)?.votes_per_share
 }

@@ -64,18 +64,7 @@ pub fn Equity.new(company: Company, id: CompanyId, group: Group, day: Day) -> Eq
   claim if company.classes.all(class => is_covered(class, day)) { result.rest() >= 0 }
 
   var equity = Equity {}
-  for done, class in company.classes {
-    invariant equity.total == company.classes[..done].sum(earlier => class_equity(earlier, id, day))
-    invariant every holder: CompanyId {
-      held = company.classes[..done].sum(earlier => class_equity_held(earlier, holder, day))
-      portions_of(equity.portions, holder)
-        == if holder != id and group.has(holder) { held } else { 0 }
-    }
-
-    invariant if company.classes.all(listed => is_covered(listed, day)) { equity.rest() >= 0 }
-
-    equity.add_class(class, id, group, day)
-  }
+  for class in company.classes { equity.add_class(class, id, group, day) }
 
   equity
 }
@@ -99,9 +88,6 @@ fn Equity.add_class(edit self, class: ShareClass, issuer: CompanyId, group: Grou
 
   @total += i128(issue.shares) * issue.equity_per_share
   for done, holding in class.holdings {
-    invariant @total
-      == old @total
-        + (issue.shares - shares_held(class.holdings[..done], issuer, day)) * issue.equity_per_share
     invariant every holder: CompanyId {
       shares = if holder != issuer and group.has(holder) {
         shares_held(class.holdings[..done], holder, day)

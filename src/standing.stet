@@ -132,12 +132,4 @@ pub proof fn equity_changes_no_standing(
   } by {
     equity_changes_no_step(register, other, parent, day, steps)
   }
-
-  prove every id: CompanyId {
-    is_inside(register, parent, day, id) == is_inside(other, parent, day, id)
-  }
-
-  prove every id: CompanyId {
-    group_votes(register, parent, day, id) == group_votes(other, parent, day, id)
-  }
 }

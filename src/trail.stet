@@ -37,6 +37,7 @@ pub fn Trail.follow(equities: [Equity], starts: [Bool]) -> Trail {
   var trail = Trail { steps: List.filled_by(starts.size, id => if starts[id] { 0 } else { none }) }
   var step: Size = 1
   loop {
+    // No step adds a company without a reason, and the last one finds nobody left to add.
     invariant trail.is_founded(equities, starts)
     invariant every joined in trail.steps {
       if joined is some(earlier) { earlier < step }

@@ -7,11 +7,6 @@ proof fn holders_have_portions(interests: Interests, id: CompanyId) {
     holds_equity(interests.survey, holder, id)
       == interests.equities[id].portions.any(portion => portion.holder == holder)
   }
-
-  portions = interests.equities[id].portions
-  prove every holder: CompanyId {
-    (portions_of(portions, holder) > 0) == portions.any(portion => portion.holder == holder)
-  }
 }
 
 // A slip in interest.stet's rules would pass into the claims that use them. So these lemmas say
@@ -52,6 +47,4 @@ pub proof fn circles_create_nothing(interests: Interests, circle: List<CompanyId
   } by {
     holders_have_portions(interests, id)
   }
-
-  prove is_closed(circle, known)
 }

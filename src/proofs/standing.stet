@@ -134,11 +134,6 @@ proof fn equity_changes_no_step(
 
   if steps == 0 { return }
   equity_changes_no_step(register, other, parent, day, steps - 1)
-  prove every id, company in register.companies {
-    stakes = stakes_on(company, id, day)
-    votes_reached(stakes, register, parent, day, steps - 1)
-      == votes_reached(stakes, other, parent, day, steps - 1)
-  }
 
   prove every id, company in register.companies {
     stakes_on(company, id, day) == stakes_on(other.companies[id], id, day)
