@@ -64,8 +64,8 @@
   one that does, or one is "at least 0%" or can't be met.
 - To keep the arithmetic exact, a row may have up to 10^15 shares, and a share up to 10^9 votes. A
   percentage has up to four decimal places, and a fraction's terms go up to 1,000,000.
-- A member with no interest of its own to pass on still blanks the figures of a company whose equity
-  it holds, if its own are blank. In a circle, two companies' notes may each name the other.
+- A member whose figures are blank blanks those of each company whose equity it holds, even if the
+  parent has no equity in that member. In a circle, two companies' notes may each name the other.
 - The parent's figures are never blank, so its own overallocated classes put a note on nobody.
 - In `interests`, `votes` can be above 100 if a class is overallocated.
 - `interests` prints codes, names and statuses as the register has them, even one that has control

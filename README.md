@@ -7,6 +7,8 @@ pooling the votes of the companies already inside, and reports these, with their
 - **Overallocated shares,** where more of a class is held than was issued.
 - **Stale stakes,** held by a dissolved company or in one.
 
+It also lists the parent's interest in each company's profits, through chains and circles of members.
+
 ## Running it
 
 Build it with `stet build`, which writes tmp/main, and try it on the register in example/:
@@ -15,6 +17,7 @@ Build it with `stet build`, which writes tmp/main, and try it on the register in
     tmp/main check example --parent MT --from 2024-01-01 --to 2024-12-31
     tmp/main group example --parent MT --on 2024-01-01
     tmp/main explain example AL --parent MT --on 2024-01-01
+    tmp/main interests example --parent MT --on 2024-01-01
 
 `check` covers every day, past and future, unless you narrow it. `group` lists the companies that
 are controlled on one day, and `explain` shows why one of them is, or isn't. The first finding is:
@@ -42,8 +45,39 @@ holds it, unless that day's row gives the class no votes. The lines follow the o
 companies.csv, and then of classes.csv. Whatever such a company controls may be missing too, with no
 line of its own. A warning changes neither the list nor the exit code.
 
-The exit code is 0 if all is well, 1 if `check` has findings, 2 if the command or the register is
-refused, and 3 if the report couldn't be written.
+The exit code is 0 if all is well, 1 if `check` has findings or `interests` has a note, 2 if the
+command or the register is refused, and 3 if the report couldn't be written.
+
+## Interests
+
+`interests` prints CSV, with a line for each company but the parent that exists that day, and has
+shares of any class held by the parent or a member. It refuses a parent that has been dissolved.
+
+    company,name,status,controlled,votes,direct,interest,minority,rows,note
+    MS,Marlowe Shipping,wholly owned,yes,100.0000,100.0000,100.0000,0.0000,2,
+    KM,Kestrel Metals,subsidiary,yes,52.0000,30.0000,52.0000,48.0000,3 5,
+    AL,Alder Logistics,associate,no,40.0000,40.0000,40.0000,,6,
+
+A company's equity is its issued shares times their `equity_per_share`, less those that it holds in
+itself. The parent's interest in it is the fraction of that equity which the parent holds, plus each
+other member's fraction times the parent's interest in that member. Companies outside the group pass
+nothing on, and shares held in the parent change nothing. Where members hold one another, it's the
+smallest answer that fits all of those sums. Percentages are rounded down to four places.
+
+| Column | What it has |
+|-|-|
+| status, controlled | The status found, or `none`, and `yes` or `no`. |
+| votes | The group's percentage of the votes, or blank if none are outstanding. |
+| direct | The percentage of the equity that the parent itself holds. |
+| minority | 100 less the printed `interest`, or blank if the company isn't controlled. |
+| rows | The rows of holdings.csv with that day's holdings in it by the parent and other members. |
+
+If `direct`, `interest` and `minority` can't be known, they're blank, and `note` has the first of:
+
+1. `overallocated`: one of its classes is, unless that day's row gives it neither votes nor equity.
+2. `no equity`: its equity is 0.
+3. `depends on X`: X is the first other member in companies.csv that holds some of its equity, and
+   whose own figures are blank.
 
 ## The register
 
@@ -104,6 +138,20 @@ Proved:
   the sum of those that it counts. For a controlled company, those that control is said to rest on
   are enough by themselves, and their holders joined the group before it.
 - The chain from a company has every member that its count relies on, back to the parent.
+- Changing shares' equity never changes who is controlled, or any company's status.
+- `interests` picks exactly the companies described above, in the order that they were read.
+- A company's equity, and how much of it each member holds, are those of that day's rows.
+- Figures are blank just when one of the three notes applies, and the note is the first that does.
+  None are known for a company that's `overallocated`, or anywhere down a line of members' equity
+  from one.
+- `direct` is the exact fraction rounded down.
+
+Checked on every run of `interests`:
+- The arithmetic that finds the interests isn't proved, so its exact answer is put back into every
+  sum, and the program stops if one doesn't hold, or if an interest is outside 0 to 100%. It's proved
+  that an answer which passes is the smallest that fits, that it gives nothing to companies whose
+  equity the group only holds through one another, and that each `interest` is that answer rounded
+  down. That the check always passes is only tested.
 
 Only tested:
 - Reading the files, and refusing bad ones, including those with ditto marks. One part is proved: a
@@ -117,10 +165,11 @@ Only tested:
   a company, is one finding for each unbroken run of days.
 - Which of its two forms a warning from `group` takes, and that an issued total which lapses never
   shortens the list without a warning.
+- The `votes` percentage, `minority` and `rows` of `interests`, and refusing a dissolved parent.
 - Running the right command, all of the wording, printing it, and exiting with the verdict.
 
 The tests compare the findings, and where each begins and ends, with a plain day-by-day model on
-random registers. They also read back the text of all three reports, and compare it with the model
+random registers. They also read back the text of all four reports, and compare it with the model
 row for row. The rows that `check` prints under a finding of control must be enough by themselves.
 
 Array bounds and overflow are checked at run time. It isn't proved that a run ends, or that it never
@@ -130,3 +179,9 @@ Checking 1,000 companies with 20,000 holdings over 25 years takes about 2 second
 misclassified throughout, it takes about 20 seconds and 750 MB of memory, and the report is 290 MB,
 since each finding lists its whole chain. `--from` and `--to` cut that down. Outside shareholders
 add to the time too: 2,000 of them take about a second, and 20,000 about 25.
+
+`interests` takes about 0.3 seconds on a chain of 1,000 companies with 20,000 holdings, the largest
+numbers and a circle of 40, and about 2 seconds if they're all in such circles. Much larger circles
+are slow: with a few holders for each company, one of 400 takes about 8 seconds, and one of 800 about
+150. Memory grows with the square of the group's size, to about 500 MB for 20,000 companies of 1,000
+shares each.
