@@ -1,30 +1,34 @@
 # Notes
 
 ## Open questions about the spec
-- Does an interest "rest on" an overallocated class whose votes only decide who is a member? Say that
-  A is overallocated, and controls B through shares with no equity. The ticket's notes follow equity
-  alone, so B's figures are shown, and B passes its interest on. A's own row has its note, and the
-  exit code is 1. Rule 10 is read that way.
+- Can a company sign over the shares that it holds in itself? The ticket doesn't refuse such a row,
+  but SPEC.md and rule 3 give those shares no votes. So the row is accepted, and nobody votes it. It
+  stays out of the total, its line names no voter, and it brings no warning from `group` and nothing
+  in `interests`.
 
 ## Rules that must always hold
-1. A company is controlled exactly when the parent and the companies already inside the group hold
-   enough of its votes between them, by the office's own threshold.
+1. A company is controlled exactly when the parent and the companies already inside the group have
+   enough of its votes between them, by the office's own threshold. A row's votes are its voter's
+   while an agreement stands, and otherwise its holder's.
 2. Companies that own each other never count as controlled merely because of that circle.
 3. Votes are counted exactly, in whole shares. Shares that a company holds in itself count neither
-   for anyone nor in its total.
+   for anyone nor in its total, even if they're signed over.
 4. Every finding of control lists the holdings that establish it, all the way back to the parent.
 5. Every misclassified company, overallocated class and stale stake is reported, with exactly the
    days on which it's wrong, even if that's one day. Nothing else is reported.
 6. A register with a row that can't be understood is refused. It's never checked without that row.
 7. Ditto marks never make a row vanish from a register that is then checked.
 8. `group` warns of each company that exists, is outside the group, and has shares of any class held
-   by the parent or a member, once for each of its overallocated classes, unless that day's row gives
-   the class no votes. It warns of no others, and a warning never changes who is controlled.
+   or voted by the parent or a member, once for each of its overallocated classes, unless that day's
+   row gives the class no votes. It warns of no others, and a warning never changes who is controlled.
 9. Every interest shown is the exact one rounded down, and lies between 0 and 100%. A circle never
    creates an interest that the parent's own equity doesn't lead to.
 10. No interest is shown that rests on an overallocated class, in the company itself or in a member
     through which its equity is held.
 11. Equity never changes who is controlled, or any company's status.
+12. No row's votes count for two companies at once.
+13. An agreement never moves equity, and never adds or removes an overallocation or a stale stake.
+14. A register without agreements gets the same answers as it did before there were any.
 
 ## Other rules
 - `to` and `dissolved` include their day. If the seller's row ends on the day that the buyer's
@@ -46,8 +50,11 @@
 - A holding of 0 shares is accepted and ignored.
 - The threshold alone decides control. If the office sets it at 40%, it doesn't matter that an
   outsider holds the other 60%.
-- A count lists a holder from outside the group only if it has a declared status or is dissolved.
-  Classes without votes are left out of counts.
+- A count lists a row that's voted from outside the group only if an agreement stands on it, or its
+  holder has a declared status or is dissolved. Classes without votes are left out of counts.
+- An agreement covers just its own row, so a voter's other agreements don't pass those votes on.
+- The rows under an overallocation or a stale stake name only their holder.
+- `voted_by` is checked on every row, even one of 0 shares or one that has ended.
 - One finding covers an unbroken run of days. A misclassification starts anew when the declaring row
   or the status found changes, or the company is dissolved. `--from` and `--to` cut a finding's days.
 - A holding whose holder and company are both dissolved is two stale findings, one for each.
@@ -66,6 +73,8 @@
   percentage has up to four decimal places, and a fraction's terms go up to 1,000,000.
 - A member whose figures are blank blanks those of each company whose equity it holds, even if the
   parent has no equity in that member. In a circle, two companies' notes may each name the other.
+- The notes in `interests` follow equity alone, even where an overallocated class decides who is a
+  member.
 - The parent's figures are never blank, so its own overallocated classes put a note on nobody.
 - In `interests`, `votes` can be above 100 if a class is overallocated.
 - `interests` prints codes, names and statuses as the register has them, even one that has control
