@@ -1,7 +1,8 @@
 // Builds a Register from the office's files, or refuses them with everything that's wrong.
+import ./period { end_of_time }
 import ./register {
-  Company, CompanyId, Declaration, Holding, Issue, Register, ShareClass, max_equity_per_share,
-  max_shares, max_votes_per_share,
+  Agreement, Company, CompanyId, Declaration, Holding, Issue, Register, ShareClass,
+  max_equity_per_share, max_shares, max_votes_per_share,
 }
 import ./scale { Scale, Status }
 import ./sheet { BadRow, Row, Sheet }
@@ -124,6 +125,7 @@ fn Draft.add_issue(edit self, row: Row) {
 fn Draft.add_holding(edit self, row: Row) {
   holder = @company_id(row, "holder")
   id = @company_id(row, "company")
+  agreement = @agreement(row, holder, id)
   name = row.text("class")
   edit class = @companies[id].classes.first_where(listed => listed.name == name)
     else fail row.invalid(
@@ -132,7 +134,20 @@ fn Draft.add_holding(edit self, row: Row) {
     )
 
   shares = row.whole_number("shares", max_shares)
-  class.holdings.push(Holding { holder, shares, period: row.period(), row: row.number })
+  class.holdings.push(Holding { holder, shares, period: row.period(), row: row.number, agreement })
+}
+
+fn Draft.agreement(self, row: Row, holder: CompanyId, issuer: CompanyId) -> Agreement? {
+  if not row.is_filled("voted_by") { return none }
+  voter = @company_id(row, "voted_by")
+  if voter == holder { return none }
+  if voter == issuer {
+    fail row.invalid("voted_by", "a company other than the one whose shares they are")
+  }
+
+  holders_last = @companies[holder].dissolved else end_of_time
+  voters_last = @companies[voter].dissolved else end_of_time
+  Agreement { voter, last: min(holders_last, voters_last) }
 }
 
 fn Draft.add_declaration(edit self, row: Row, scale: Scale) {

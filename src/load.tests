@@ -165,3 +165,50 @@ test "any other equity refuses the register" {
 test "equity can't be given twice" {
   expect equity_per_share("equity_per_share,Equity_per_share", "1,2") fails Refused { .. }
 }
+
+// Loads a register whose one holding, in A, has these extra headings and cells. Returns who votes
+// it on each of the first four days of 1970.
+fn voters(holder: Str, headings: Str, cells: Str) -> Text {
+  register = load(Files {
+    ..samples.example(),
+    companies: "company,name,dissolved\nA,,\nP,,\nX,,\nEarly,,1970-01-02\nLate,,1970-01-03",
+    classes: "company,class,votes_per_share,issued,from,to\nA,a,1,9,1970-01-01,",
+    holdings: "holder,company,class,shares,from,to,{headings}\n{holder},A,a,1,1970-01-01,,{cells}",
+    statuses: "company,status,from,to",
+  })
+
+  holding = register.companies[0].classes[0].holdings[0]
+  List.filled_by(4, day => register.companies[holding.voter_on(day)].code).join(" ")
+}
+
+test "a holder votes its own row unless the row names another" {
+  expect voters("X", "note", "P") == "X X X X"
+  expect voters("X", "voted_by", each("", " ", "X")) == "X X X X"
+  expect voters("A", "voted_by", "A") == "A A A A"
+  expect voters("X", " Voted_By", " P ") == "P P P P"
+}
+
+test "an agreement lasts through the day on which its holder or voter is first dissolved" {
+  expect voters("X", "voted_by", "Early") == "Early Early X X"
+  expect voters("Early", "voted_by", "P") == "P P Early Early"
+  expect voters("Early", "voted_by", "Late") == "Late Late Early Early"
+  expect voters("Late", "voted_by", "Early") == "Early Early Late Late"
+}
+
+test "a voter must be listed, and can't be the company whose shares they are" {
+  code = each("Z", "p", "none")
+  expect voters(each("X", "A"), "voted_by", code) fails Refused {
+    complaints: ["holdings.csv row 2: voted_by is \"{code}\", but must be listed in companies.csv"],
+  }
+
+  expect voters(each("X", "Early"), "voted_by", "A") fails Refused {
+    complaints: [
+      `holdings.csv row 2: voted_by is "A", but must be a company other than the one whose shares `
+        + "they are",
+    ],
+  }
+}
+
+test "a voter can't be given twice" {
+  expect voters("X", "voted_by,Voted_by", "P,P") fails Refused { .. }
+}

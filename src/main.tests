@@ -906,3 +906,43 @@ test "interests quotes a code wherever it's printed, and shows votes as recorded
       == prints("company,name,status,controlled,votes,direct,interest,minority,rows,note")
   })
 }
+
+// Writes a register whose holdings each end with a cell for `voted_by`.
+fn write_agreements(companies: Str, classes: Str, holdings: Str, statuses: Str = "") {
+  write_file("r/companies.csv", "company,name,dissolved\n{companies}")
+  write_classes(classes)
+  write_file("r/holdings.csv", "holder,company,class,shares,from,to,voted_by\n{holdings}")
+  write_file("r/statuses.csv", "company,status,from,to\n{statuses}")
+}
+
+test "a voter that's unlisted, or is the company itself, is refused in every command"
+    with scenarios {
+  with_example(() => {
+    (voter, expected) = each(
+      ("Z", "listed in companies.csv"),
+      ("A", "a company other than the one whose shares they are"),
+    )
+
+    write_agreements(
+      companies: """
+        P,Parent,
+        A,Alpha,
+        X,Partner,
+        """,
+      classes: "A,ord,1,100,2020-01-01,",
+      holdings: """
+        P,A,ord,45,2020-01-01,,
+        X,A,ord,10,2020-01-01,,{voter}
+        """,
+    )
+    command = each(
+      "check r",
+      "group r --on 2024-06-30",
+      "explain r A --on 2024-06-30",
+      "interests r --on 2024-06-30",
+    )
+
+    expect run_command("{command} --parent P")
+      == refuses("holdings.csv row 3: voted_by is \"{voter}\", but must be {expected}")
+  })
+}

@@ -38,7 +38,17 @@ pub data Issue {
   row: Int,
 }
 
-pub data Holding { holder: CompanyId, shares: Shares, period: Period, row: Int }
+pub data Holding {
+  holder: CompanyId,
+  shares: Shares,
+  period: Period,
+  row: Int,
+  agreement: Agreement? = none,
+}
+
+// A holding's votes are signed over to `voter`. `last` is the last day on which both it and the
+// holder exist.
+pub data Agreement { voter: CompanyId, last: Day }
 
 // `status` is a position in the scale, or none for a company that's declared to have no status.
 pub data Declaration { status: Size?, period: Period, row: Int }
@@ -55,6 +65,10 @@ pub fn ShareClass.issue_on(self, day: Day) -> Issue? {
 
 // A row of no shares is a closed account, and holds nothing.
 pub fn Holding.is_held_on(self, day: Day) -> Bool { @shares > 0 and @period.covers(day) }
+
+pub fn Holding.voter_on(self, day: Day) -> CompanyId {
+  if @agreement is some(agreement) and day <= agreement.last { agreement.voter } else { @holder }
+}
 
 pub fn ShareClass.issued_on(self, day: Day) -> Shares { @issue_on(day)?.shares else 0 }
 

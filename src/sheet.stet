@@ -10,7 +10,7 @@ pub table Sheet | columns: Str                                   | optional_colu
   companies     | "company name dissolved"                       | ""
   thresholds    | "status votes control"                         | ""
   classes       | "company class votes_per_share issued from to" | "equity_per_share"
-  holdings      | "holder company class shares from to"          | ""
+  holdings      | "holder company class shares from to"          | "voted_by"
   statuses      | "company status from to"                       | ""
 }
 
@@ -111,9 +111,13 @@ pub fn Row.whole_number(self, column: Str, largest: Int) -> Int {
   fail @invalid(column, "a whole number in plain digits, up to {largest.with_commas()}")
 }
 
-// Returns none if the cell is blank, or the file has no such column.
+// Whether the file has this optional column, and the cell isn't blank.
+pub fn Row.is_filled(self, column: Str) -> Bool {
+  @names.has(column) and not @cell(column).is_empty()
+}
+
 pub fn Row.optional_whole_number(self, column: Str, largest: Int) -> Int? {
-  if not @names.has(column) or @cell(column).is_empty() { return none }
+  if not @is_filled(column) { return none }
   @whole_number(column, largest)
 }
 
