@@ -3,8 +3,8 @@ import ./period { Day }
 import ./register { Company, CompanyId, Holding, Issue, ShareClass }
 import ./threshold { Votes }
 
-// Each `class` is a position in the company's classes.
-pub data Stake { class: Size, holding: Holding, votes: Votes } where votes >= 0
+// Each `class` is a position in the company's classes. `voter` has the holding's votes that day.
+pub data Stake { class: Size, holding: Holding, voter: CompanyId, votes: Votes } where votes >= 0
 pub data ClassInIssue { class: Size, issue: Issue }
 
 // Classes without votes are left out.
@@ -22,9 +22,17 @@ pub spec fn shares_held(holdings: [Holding], holder: CompanyId, day: Day) -> Int
   })
 }
 
-spec fn votes_held(class: ShareClass, holder: CompanyId, day: Day) -> Int {
+// Nobody votes the shares that a company holds in itself, even if they're signed over.
+spec fn shares_voted(holdings: [Holding], voter: CompanyId, issuer: CompanyId, day: Day) -> Int {
+  holdings.sum(holding => {
+    is_voted = holding.holder != issuer and holding.voter_on(day) == voter
+    if is_voted and holding.period.covers(day) { holding.shares } else { 0 }
+  })
+}
+
+spec fn votes_cast(class: ShareClass, voter: CompanyId, issuer: CompanyId, day: Day) -> Int {
   issue = class.issue_on(day) else return 0
-  shares_held(class.holdings, holder, day) * issue.votes_per_share
+  shares_voted(class.holdings, voter, issuer, day) * issue.votes_per_share
 }
 
 spec fn votes_outstanding(class: ShareClass, issuer: CompanyId, day: Day) -> Int {
@@ -32,8 +40,8 @@ spec fn votes_outstanding(class: ShareClass, issuer: CompanyId, day: Day) -> Int
   max(issue.shares - shares_held(class.holdings, issuer, day), 0) * issue.votes_per_share
 }
 
-spec fn votes_of(stakes: [Stake], holder: CompanyId) -> Int {
-  stakes.sum(stake => if stake.holding.holder == holder { stake.votes } else { 0 })
+spec fn votes_of(stakes: [Stake], voter: CompanyId) -> Int {
+  stakes.sum(stake => if stake.voter == voter { stake.votes } else { 0 })
 }
 
 spec fn stakes_among(
@@ -45,7 +53,12 @@ spec fn stakes_among(
 ) -> [Stake] {
   holdings
     .filter(holding => holding.is_held_on(day) and holding.holder != issuer)
-    .map(holding => Stake { class: at, holding, votes: holding.shares * issue.votes_per_share })
+    .map(holding => Stake {
+      class: at,
+      holding,
+      voter: holding.voter_on(day),
+      votes: holding.shares * issue.votes_per_share,
+    })
 }
 
 spec fn class_stakes(class: ShareClass, at: Size, issuer: CompanyId, day: Day) -> [Stake] {
@@ -90,14 +103,14 @@ pub fn Ballot.new(company: Company, id: CompanyId, day: Day) -> Ballot {
     result.total == company.classes.sum(class => votes_outstanding(class, id, day))
   }
 
-  claim every holder: CompanyId {
-    if company.exists_on(day) and holder != id {
-      votes_of(result.stakes, holder)
-        == company.classes.sum(class => votes_held(class, holder, day))
+  claim every voter: CompanyId {
+    if company.exists_on(day) {
+      votes_of(result.stakes, voter)
+        == company.classes.sum(class => votes_cast(class, voter, id, day))
     }
   }
 
-  // A company never votes on itself.
+  // Its own shares never vote, whoever they're signed over to.
   claim every stake in result.stakes { stake.holding.holder != id }
 
   var ballot = Ballot {}
@@ -109,10 +122,8 @@ pub fn Ballot.new(company: Company, id: CompanyId, day: Day) -> Ballot {
 fn Ballot.add_class(edit self, class: ShareClass, at: Size, issuer: CompanyId, day: Day) {
   claim @total == old @total + votes_outstanding(class, issuer, day)
   claim @stakes == old @stakes + class_stakes(class, at, issuer, day)
-  claim every holder: CompanyId {
-    votes_of(@stakes, holder)
-      == votes_of(old @stakes, holder)
-        + if holder == issuer { 0 } else { votes_held(class, holder, day) }
+  claim every voter: CompanyId {
+    votes_of(@stakes, voter) == votes_of(old @stakes, voter) + votes_cast(class, voter, issuer, day)
   }
 
   claim if (old @stakes).all(stake => stake.holding.holder != issuer) {
@@ -129,19 +140,20 @@ fn Ballot.add_class(edit self, class: ShareClass, at: Size, issuer: CompanyId, d
   var own_shares: i128 = 0
   for done, holding in class.holdings {
     invariant own_shares == shares_held(class.holdings[..done], issuer, day)
-    invariant every holder: CompanyId {
-      shares = if holder == issuer { 0 } else { shares_held(class.holdings[..done], holder, day) }
-      votes_of(@stakes, holder) == votes_of(old @stakes, holder) + shares * issue.votes_per_share
+    invariant every voter: CompanyId {
+      shares = shares_voted(class.holdings[..done], voter, issuer, day)
+      votes_of(@stakes, voter) == votes_of(old @stakes, voter) + shares * issue.votes_per_share
     }
 
     if not holding.is_held_on(day) { continue }
     if holding.holder == issuer {
       own_shares += holding.shares
-      @own_stakes.push(Stake { class: at, holding, votes: 0 })
+      @own_stakes.push(Stake { class: at, holding, voter: issuer, votes: 0 })
     } else {
       @stakes.push(Stake {
         class: at,
         holding,
+        voter: holding.voter_on(day),
         votes: i128(holding.shares) * issue.votes_per_share,
       })
     }
@@ -154,7 +166,7 @@ fn Ballot.add_class(edit self, class: ShareClass, at: Size, issuer: CompanyId, d
   }
 }
 
-// A ballot stays good for as long as none of its company's rows begins or ends.
+// A ballot stays good for as long as none of its company's rows begins, ends or changes its voter.
 pub proof fn same_rows_same_ballot(company: Company, id: CompanyId, day: Day, other: Day) {
   require company.is_same_on(day, other)
   claim stakes_on(company, id, day) == stakes_on(company, id, other)
@@ -190,7 +202,7 @@ proof fn same_rows_same_stakes(
   day: Day,
   other: Day,
 ) {
-  require every holding in holdings { holding.period.covers(day) == holding.period.covers(other) }
+  require every holding in holdings { holding.is_same_on(day, other) }
   claim stakes_among(holdings, at, issue, id, day) == stakes_among(holdings, at, issue, id, other)
   decreases holdings.size
 

@@ -1,5 +1,5 @@
 // Grows the controlled group outward from the parent, a round at a time. The parent is in round 0,
-// and a company joins when those from earlier rounds hold enough of its votes between them. So the
+// and a company joins when those from earlier rounds have enough of its votes between them. So the
 // result doesn't depend on the order of the rows, and a circle can't vote itself in.
 import ./ballot { Ballot, Stake }
 import ./register { CompanyId }
@@ -14,25 +14,25 @@ fn Group.had_before(self, company: CompanyId, round: Int) -> Bool {
   @rounds.get(company) is some(some(joined)) and joined < round
 }
 
-// The votes that the whole group holds.
+// The votes that the whole group has.
 pub fn Group.votes(self, stakes: [Stake]) -> Votes {
   claim result == pooled(self, stakes)
 
-  stakes.sum(stake => if @has(stake.holding.holder) { stake.votes } else { 0 })
+  stakes.sum(stake => if @has(stake.voter) { stake.votes } else { 0 })
 }
 
-// Whether control of the company rests on this stake in it. One whose holder joined no earlier than
-// the company did can't be relied on, since the holder may be inside only through the company.
+// Whether control of the company rests on this stake in it. One whose voter joined no earlier than
+// the company did can't be relied on, since the voter may be inside only through the company.
 pub fn Group.rests_on(self, company: CompanyId, stake: Stake) -> Bool {
-  @rounds.get(company) is some(some(round)) and @had_before(stake.holding.holder, round)
+  @rounds.get(company) is some(some(round)) and @had_before(stake.voter, round)
 }
 
 pub spec fn pooled(group: Group, stakes: [Stake]) -> Int {
-  stakes.sum(stake => if group.has(stake.holding.holder) { stake.votes } else { 0 })
+  stakes.sum(stake => if group.has(stake.voter) { stake.votes } else { 0 })
 }
 
 pub spec fn pooled_before(group: Group, stakes: [Stake], round: Int) -> Int {
-  stakes.sum(stake => if group.had_before(stake.holding.holder, round) { stake.votes } else { 0 })
+  stakes.sum(stake => if group.had_before(stake.voter, round) { stake.votes } else { 0 })
 }
 
 // Every member but the parent is controlled by members that joined before it.
@@ -104,10 +104,10 @@ fn Group.next_round(self, ballots: [Ballot], control: Threshold, round: Size) ->
 }
 
 pub spec fn votes_from_outside(circle: [CompanyId], stakes: [Stake]) -> Int {
-  stakes.sum(stake => if circle.has(stake.holding.holder) { 0 } else { stake.votes })
+  stakes.sum(stake => if circle.has(stake.voter) { 0 } else { stake.votes })
 }
 
-// Whether these companies fall short of control even with every vote that's held outside them.
+// Whether these companies fall short of control even with every vote that's cast outside them.
 spec fn needs_its_own_votes(circle: [CompanyId], ballots: [Ballot], control: Threshold) -> Bool {
   every id, ballot in ballots {
     if circle.has(id) {

@@ -8,7 +8,7 @@ fn ballots_of(count: Size, holdings: [(CompanyId, CompanyId, Shares)]) -> List<B
   var ballots = List.filled(count, Ballot { total: 100 })
   for (holder, company, shares) in holdings {
     holding = Holding { holder, shares, period: Period { first: 0, last: 0 }, row: 2 }
-    ballots[company].stakes.push(Stake { class: 0, holding, votes: shares })
+    ballots[company].stakes.push(Stake { class: 0, holding, voter: holder, votes: shares })
   }
 
   ballots

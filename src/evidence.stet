@@ -6,7 +6,7 @@ import ./standing { group_votes }
 import ./survey { Survey }
 import ./threshold { Votes, reaches }
 
-// A stake is `later` if its company was already controlled by the time that its holder was.
+// A stake is `later` if its company was already controlled by the time that its voter was.
 pub table Role | is_counted: Bool {
   pooled       | true
   later        | true
@@ -41,7 +41,7 @@ spec fn Count.is_from(self, survey: Survey, id: CompanyId) -> Bool {
     }
 }
 
-// Whether the stakes that are listed with no reservation are enough for control, and are all held
+// Whether the stakes that are listed with no reservation are enough for control, and are all voted
 // by companies that joined earlier.
 spec fn Count.establishes_control(self, survey: Survey) -> Bool {
   votes = @entries.sum(entry => if entry.role == :pooled { entry.stake.votes } else { 0 })
@@ -98,38 +98,36 @@ fn count_of(survey: Survey, company: CompanyId, take entries: List<Entry>) -> Co
   }
 }
 
-// Returns none for a stranger's stake. An outside holder is only worth a mention if the office
-// might have expected its votes to count.
+// Returns none for a stranger's stake. An outside voter is only worth a mention if the office
+// might have expected its votes to count, or has recorded an agreement with it.
 fn role(survey: Survey, company: CompanyId, stake: Stake) -> Role? {
-  if survey.group.has(stake.holding.holder) {
+  if survey.group.has(stake.voter) {
     is_later = survey.group.has(company) and not survey.group.rests_on(company, stake)
     return if is_later { :later } else { :pooled }
   }
+
+  if stake.voter != stake.holding.holder { return :outside }
 
   holder = survey.register.companies[stake.holding.holder]
   if not holder.exists_on(survey.day) { return :dissolved }
   if holder.declaration_on(survey.day)?.status is not none { :outside } else { none }
 }
 
-// Whether a company's count, or a link's part in it, depends on this stake's holder being inside.
+// Whether a company's count, or a link's part in it, depends on this stake's voter being inside.
 spec fn is_relied_on(survey: Survey, company: CompanyId, link: CompanyId, stake: Stake) -> Bool {
-  if link == company {
-    survey.group.has(stake.holding.holder)
-  } else {
-    survey.group.rests_on(link, stake)
-  }
+  if link == company { survey.group.has(stake.voter) } else { survey.group.rests_on(link, stake) }
 }
 
-// Whether every holder that a link relies on is the parent or is among these links.
+// Whether every voter that a link relies on is the parent or is among these links.
 spec fn is_traced(survey: Survey, company: CompanyId, link: CompanyId, links: [CompanyId]) -> Bool {
   link < survey.ballots.size and every stake in survey.ballots[link].stakes {
     if is_relied_on(survey, company, link, stake) {
-      stake.holding.holder == survey.parent or links.has(stake.holding.holder)
+      stake.voter == survey.parent or links.has(stake.voter)
     }
   }
 }
 
-// Returns the members that link a company's counted holders back to the parent, nearest first.
+// Returns the members that link a company's counted voters back to the parent, nearest first.
 pub fn chain(survey: Survey, company: CompanyId) -> List<CompanyId> {
   claim every link in result {
     survey.group.has(link) and link != survey.parent and link != company
@@ -158,19 +156,18 @@ pub fn chain(survey: Survey, company: CompanyId) -> List<CompanyId> {
       }
 
       invariant every earlier in survey.ballots[link].stakes[..done] {
-        if is_relied_on(survey, company, link, earlier) { seen.has(earlier.holding.holder) }
+        if is_relied_on(survey, company, link, earlier) { seen.has(earlier.voter) }
       }
 
-      holder = stake.holding.holder
       is_needed = if link == company {
-        survey.group.has(holder)
+        survey.group.has(stake.voter)
       } else {
         survey.group.rests_on(link, stake)
       }
 
-      if is_needed and not seen.has(holder) {
-        seen.add(holder)
-        links.push(holder)
+      if is_needed and not seen.has(stake.voter) {
+        seen.add(stake.voter)
+        links.push(stake.voter)
       }
     }
 

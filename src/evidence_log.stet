@@ -28,7 +28,7 @@ pub fn EvidenceLog.add(edit self, survey: Survey, company: CompanyId, span: Peri
   record(edit @chains[company], span, links)
 }
 
-// A chain follows the holders in the company's count and in those of its links. So it's the same
+// A chain follows the voters in the company's count and in those of its links. So it's the same
 // as on the day before if all of those counts are.
 fn EvidenceLog.unchanged_chain(
   edit self,

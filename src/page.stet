@@ -81,16 +81,18 @@ pub fn Page.count_rows(edit self, depth: Size, count: Count) {
 fn Page.entry_text(self, company: Company, entry: Entry) -> Text {
   holding = entry.stake.holding
   holder = @register.companies[holding.holder]
+  voter = @register.companies[entry.stake.voter]
   shares = amount(holding.shares, "{company.classes[entry.stake.class].name} share")
   votes = amount(entry.stake.votes, "vote")
   effect = match entry.role {
     :pooled => votes
     :later => "{votes}, though control doesn't rest on them"
-    :outside => "not counted: {holder.code} is outside the group"
+    :outside => "not counted: {voter.code} is outside the group"
     :dissolved => "not counted: {dissolution(holder)}"
   }
 
-  "{Sheet.holdings.place(holding.row)}: {holder.code} holds {shares}, {effect}"
+  voted_by = if entry.stake.voter == holding.holder { "" } else { ", voted by {voter.code}" }
+  "{Sheet.holdings.place(holding.row)}: {holder.code} holds {shares}{voted_by}, {effect}"
 }
 
 expect percentage(1, 2) == "50%"

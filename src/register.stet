@@ -80,10 +80,14 @@ pub fn ShareClass.is_overallocated_on(self, day: Day) -> Bool {
   @allocated_on(day) > @issued_on(day)
 }
 
-// Whether the same rows stand on both days.
+pub spec fn Holding.is_same_on(self, day: Day, other: Day) -> Bool {
+  @period.covers(day) == @period.covers(other) and @voter_on(day) == @voter_on(other)
+}
+
+// Whether the same rows stand on both days, with the same voters.
 pub spec fn ShareClass.is_same_on(self, day: Day, other: Day) -> Bool {
   @issues.all(issue => issue.period.covers(day) == issue.period.covers(other))
-    and @holdings.all(holding => holding.period.covers(day) == holding.period.covers(other))
+    and @holdings.all(holding => holding.is_same_on(day, other))
 }
 
 pub spec fn Company.is_same_on(self, day: Day, other: Day) -> Bool {
@@ -111,15 +115,30 @@ pub spec fn Register.is_reweighted(self, other: Register) -> Bool {
     and every id, company in @companies { company.is_reweighted(other.companies[id]) }
 }
 
-// Returns the last day before one of the class's rows next begins or ends.
+// Returns the last day before the row next begins or ends, or its agreement lapses.
+fn Holding.steady_until(self, day: Day) -> Day {
+  claim result >= day
+  claim every later: Day {
+    if day <= later <= result { @is_same_on(day, later) }
+  }
+
+  last = @period.steady_until(day)
+  if @agreement is some(agreement) and day <= agreement.last {
+    min(last, agreement.last)
+  } else {
+    last
+  }
+}
+
+// Returns the last day before one of the class's rows next begins, ends or changes its voter.
 pub fn ShareClass.steady_until(self, day: Day) -> Day {
   claim result >= day
   claim every issue in @issues { result <= issue.period.steady_until(day) }
-  claim every holding in @holdings { result <= holding.period.steady_until(day) }
+  claim every holding in @holdings { result <= holding.steady_until(day) }
 
   var last = end_of_time
   for issue in @issues { last = min(last, issue.period.steady_until(day)) }
-  for holding in @holdings { last = min(last, holding.period.steady_until(day)) }
+  for holding in @holdings { last = min(last, holding.steady_until(day)) }
   last
 }
 

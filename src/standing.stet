@@ -22,7 +22,7 @@ pub spec fn is_reached(
   if id == parent { return company.exists_on(day) }
   if steps <= 0 { return false }
   votes = stakes_on(company, id, day).sum(stake => {
-    if is_reached(register, parent, day, stake.holding.holder, steps - 1) { stake.votes } else { 0 }
+    if is_reached(register, parent, day, stake.voter, steps - 1) { stake.votes } else { 0 }
   })
 
   reaches(register.scale.control.threshold, votes, total_on(company, id, day))
@@ -33,11 +33,11 @@ pub spec fn is_inside(register: Register, parent: CompanyId, day: Day, id: Compa
   any steps: Size { is_reached(register, parent, day, id, steps) }
 }
 
-// The votes that the whole group holds in a company.
+// The votes that the whole group has in a company.
 pub spec fn group_votes(register: Register, parent: CompanyId, day: Day, id: CompanyId) -> Int {
   company = register.companies.get(id) else return 0
   stakes_on(company, id, day).sum(stake => {
-    if is_inside(register, parent, day, stake.holding.holder) { stake.votes } else { 0 }
+    if is_inside(register, parent, day, stake.voter) { stake.votes } else { 0 }
   })
 }
 
@@ -81,7 +81,7 @@ pub proof fn the_dissolved_stay_outside(
   claim not is_inside(register, parent, day, id) and status_on(register, parent, day, id) is none
 }
 
-// Companies that fall short of control even with every vote that's held outside them aren't inside.
+// Companies that fall short of control even with every vote that's cast outside them aren't inside.
 pub proof fn circles_stay_outside(
   register: Register,
   parent: CompanyId,

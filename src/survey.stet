@@ -144,7 +144,7 @@ pub fn Survey.members(self) -> List<CompanyId> {
 
   claim every at, member in result, later in result[at..] {
     every stake in @ballots[member].stakes {
-      if @group.rests_on(member, stake) { stake.holding.holder != later }
+      if @group.rests_on(member, stake) { stake.voter != later }
     }
   }
 

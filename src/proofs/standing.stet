@@ -95,7 +95,7 @@ spec fn votes_reached(
   steps: Int,
 ) -> Int {
   stakes.sum(stake => {
-    if is_reached(register, parent, day, stake.holding.holder, steps) { stake.votes } else { 0 }
+    if is_reached(register, parent, day, stake.voter, steps) { stake.votes } else { 0 }
   })
 }
 
