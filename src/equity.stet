@@ -55,7 +55,7 @@ spec fn shares_allocated(holdings: [Holding], day: Day) -> Int {
 }
 
 // Whether this is one of a day's holdings in a company by the parent or another member.
-pub fn is_group_holding(holding: Holding, group: Group, issuer: CompanyId, day: Day) -> Bool {
+fn is_group_holding(holding: Holding, group: Group, issuer: CompanyId, day: Day) -> Bool {
   holding.is_held_on(day) and holding.holder != issuer and group.has(holding.holder)
 }
 

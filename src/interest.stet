@@ -1,6 +1,6 @@
 // The parent's interest in each company on one day, or the reason why it can't be known.
 import big { Integer }
-import ./equity { Equity, equity_held, equity_on, is_group_holding, portions_of }
+import ./equity { Equity, equity_held, equity_on, portions_of }
 import ./lookthrough { Fractions }
 import ./period { Day }
 import ./register { Company, CompanyId, ShareClass }
@@ -158,7 +158,8 @@ spec fn is_listed(survey: Survey, id: CompanyId) -> Bool {
     and any class in company.classes, holding in class.holdings {
       holding.is_held_on(survey.day)
         and holding.holder != id
-        and is_inside(survey.register, survey.parent, survey.day, holding.holder)
+        and (is_inside(survey.register, survey.parent, survey.day, holding.holder)
+          or is_inside(survey.register, survey.parent, survey.day, holding.voter_on(survey.day)))
     }
 }
 
@@ -170,21 +171,21 @@ pub fn listed(survey: Survey) -> List<CompanyId> {
   var ids = List<CompanyId>()
   for id, company in survey.register.companies {
     if id == survey.parent or not company.exists_on(survey.day) { continue }
-    is_held = company.classes.any(class => {
-      class.holdings.any(holding => is_group_holding(holding, survey.group, id, survey.day))
+    has_row = company.classes.any(class => {
+      class.holdings.any(holding => survey.holds_or_votes(holding, id))
     })
 
-    if is_held { ids.push(id) }
+    if has_row { ids.push(id) }
   }
 
   ids
 }
 
-// Returns the rows of the day's holdings in a company by the parent and other members, ascending.
+// Returns the day's rows in a company that the parent or a member holds or votes, ascending.
 pub fn group_rows(survey: Survey, id: CompanyId) -> List<Int> {
   survey.register.companies[id].classes
     .flat_map(class => class.holdings)
-    .filter(holding => is_group_holding(holding, survey.group, id, survey.day))
+    .filter(holding => survey.holds_or_votes(holding, id))
     .map(holding => holding.row)
     .sorted()
 }

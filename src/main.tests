@@ -1123,3 +1123,117 @@ test "agreements give a company's own shares no votes, and don't let a circle in
       """)
   })
 }
+
+test "group counts an agreement toward status, and warns of a company that it only votes in"
+    with scenarios {
+  with_example(() => {
+    write_agreements(
+      companies: """
+        P,Parent,
+        A,Alpha,
+        B,Beta,
+        G,Gamma,
+        X,Partner,
+        """,
+      classes: """
+        A,ord,1,100,2020-01-01,
+        B,ord,1,100,2020-01-01,
+        G,ord,1,100,2020-01-01,2023-12-31
+        """,
+      holdings: """
+        P,A,ord,60,2020-01-01,,
+        A,B,ord,60,2020-01-01,,
+        X,A,ord,40,2020-01-01,,B
+        X,G,ord,70,2020-01-01,,A
+        """,
+    )
+    expect run_command("group r --parent P --on 2024-06-30") == prints("""
+      On 2024-06-30, Parent (P) controls 2 companies.
+
+      Alpha (A): wholly owned (at least 100%)
+        The group holds 100 of 100 votes (100%)
+          classes.csv row 2: 100 ord shares issued, 1 vote each
+          holdings.csv row 2: P holds 60 ord shares, 60 votes
+          holdings.csv row 4: X holds 40 ord shares, voted by B, 40 votes, though control doesn't rest on them
+
+      Beta (B): subsidiary (more than 50%)
+        The group holds 60 of 100 votes (60%)
+          classes.csv row 3: 100 ord shares issued, 1 vote each
+          holdings.csv row 3: A holds 60 ord shares, 60 votes
+
+      Warning: Gamma (G) is left out, but classes.csv gives no issued total for its ord shares.
+      """)
+  })
+}
+
+test "interests lists the rows that the group holds or votes, and equity stays with the holder"
+    with scenarios {
+  with_example(() => {
+    write_agreements(
+      companies: """
+        P,Parent,
+        A,Alpha,
+        B,Beta,
+        G,Gamma,
+        X,Partner,
+        Y,Bank,
+        """,
+      classes: """
+        A,ord,1,100,2020-01-01,
+        B,ord,1,100,2020-01-01,
+        G,ord,1,100,2020-01-01,
+        """,
+      holdings: """
+        P,A,ord,45,2020-01-01,,
+        X,A,ord,10,2020-01-01,,P
+        X,B,ord,60,2020-01-01,,A
+        A,G,ord,80,2020-01-01,,Y
+        B,G,ord,20,2020-01-01,,
+        """,
+    )
+    expect run_command("interests r --parent P --on 2024-06-30") == prints("""
+      company,name,status,controlled,votes,direct,interest,minority,rows,note
+      A,Alpha,subsidiary,yes,55.0000,45.0000,45.0000,55.0000,2 3,
+      B,Beta,subsidiary,yes,60.0000,0.0000,0.0000,100.0000,4,
+      G,Gamma,associate,no,20.0000,0.0000,36.0000,,5 6,
+      """)
+  })
+}
+
+test "a row of any class is enough for a warning and a line, unless it's the company's own"
+    with scenarios {
+  with_example(() => {
+    write_agreements(
+      companies: """
+        P,Parent,
+        A,Alpha,
+        B,Beta,
+        G,Gamma,
+        X,Partner,
+        """,
+      classes: """
+        A,ord,1,100,2020-01-01,2023-12-31
+        A,pref,0,100,2020-01-01,
+        B,ord,1,100,2020-01-01,
+        G,ord,1,100,2020-01-01,
+        """,
+      holdings: """
+        X,A,ord,1,2020-01-01,,
+        X,A,pref,1,2020-01-01,,P
+        P,B,ord,101,2020-01-01,,X
+        G,G,ord,101,2020-01-01,,P
+        """,
+    )
+    expect run_command("group r --parent P --on 2024-12-31") == prints("""
+      On 2024-12-31, Parent (P) controls 0 companies.
+
+      Warning: Alpha (A) is left out, but classes.csv gives no issued total for its ord shares.
+      Warning: Beta (B) is left out, but its ord shares are overallocated.
+      """)
+    expect run_command(year_end_interests) == finds("""
+      company,name,status,controlled,votes,direct,interest,minority,rows,note
+      A,Alpha,none,no,,,,,3,overallocated
+      B,Beta,none,no,0.0000,,,,4,overallocated
+      """)
+  })
+}

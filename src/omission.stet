@@ -1,6 +1,6 @@
 // Finds the companies that may be outside the group only because their rows are wrong.
 import ./period { Day }
-import ./register { Company, CompanyId, Register }
+import ./register { CompanyId, Register }
 import ./standing { is_inside }
 import ./survey { Survey }
 
@@ -10,14 +10,16 @@ pub data Omission { company: CompanyId, class: Size }
 spec fn needs_warning(register: Register, parent: CompanyId, day: Day, omission: Omission) -> Bool {
   company = register.companies.get(omission.company) else return false
   class = company.classes.get(omission.class) else return false
-  is_held = any listed in company.classes, holding in listed.holdings {
-    holding.is_held_on(day)
-      and (holding.holder == parent or is_inside(register, parent, day, holding.holder))
+  is_held_or_voted = any listed in company.classes, holding in listed.holdings {
+    is_held = holding.holder == parent or is_inside(register, parent, day, holding.holder)
+    is_voted =
+      holding.holder != omission.company and is_inside(register, parent, day, holding.voter_on(day))
+    holding.is_held_on(day) and (is_held or is_voted)
   }
 
   company.exists_on(day)
     and not is_inside(register, parent, day, omission.company)
-    and is_held
+    and is_held_or_voted
     and class.is_overallocated_on(day)
     and not (class.issue_on(day) is some(issue) and issue.votes_per_share == 0)
 }
@@ -51,7 +53,7 @@ pub fn find(survey: Survey) -> List<Omission> {
   var found = List<Omission>()
   for id, company in survey.register.companies {
     if survey.group.has(id) or not company.exists_on(survey.day) { continue }
-    if not is_held_by_group(survey, company) { continue }
+    if not has_group_row(survey, id) { continue }
     for at, class in company.classes {
       invariant is_done_before(found, survey, id, at) and is_in_order(found)
 
@@ -65,11 +67,11 @@ pub fn find(survey: Survey) -> List<Omission> {
 
 // This reads the holdings and not the ballot, which leaves out a class that has no issued total or
 // no votes. A dissolved parent is outside the group, but shares may still be in its name.
-fn is_held_by_group(survey: Survey, company: Company) -> Bool {
-  company.classes.any(class => {
+fn has_group_row(survey: Survey, id: CompanyId) -> Bool {
+  survey.register.companies[id].classes.any(class => {
     class.holdings.any(holding => {
-      holding.is_held_on(survey.day)
-        and (holding.holder == survey.parent or survey.group.has(holding.holder))
+      survey.holds_or_votes(holding, id)
+        or (holding.holder == survey.parent and holding.is_held_on(survey.day))
     })
   })
 }

@@ -2,7 +2,7 @@
 import ./ballot { Ballot, same_rows_same_ballot }
 import ./control { Group, pooled, pooled_before }
 import ./period { Day }
-import ./register { Company, CompanyId, Register }
+import ./register { Company, CompanyId, Holding, Register }
 import ./standing {
   are_ballots_on, group_votes, grown_group_is_right, is_grown, is_inside, status_on,
 }
@@ -133,6 +133,14 @@ pub fn Survey.earned_status(self, company: CompanyId) -> Size? {
   }
 
   @register.scale.earned(@group.votes(ballot.stakes), ballot.total)
+}
+
+// Whether this is one of the day's holdings in a company that the parent or a member either holds
+// or votes. Shares that the company holds in itself count for nobody.
+pub fn Survey.holds_or_votes(self, holding: Holding, issuer: CompanyId) -> Bool {
+  holding.is_held_on(@day)
+    and holding.holder != issuer
+    and (@group.has(holding.holder) or @group.has(holding.voter_on(@day)))
 }
 
 // Returns the controlled companies, each after all those that its control rests on.
