@@ -23,8 +23,9 @@ fn in_any_order(findings: [List<Text>]) -> List<Text> {
 }
 
 test "the report says just what the model does about each day, row for row" {
+  has_agreements = each(false, true)
   for seed in 0..seeds {
-    world = World.random(u64(seed))
+    world = World.random(u64(seed), has_agreements)
     report = report_on(world)
     for day in 0..=last_day {
       expect in_any_order(findings_on(report, day)) == in_any_order(model_report.check(world, day))
@@ -33,8 +34,9 @@ test "the report says just what the model does about each day, row for row" {
 }
 
 test "a finding has no line about days outside it" {
+  has_agreements = each(false, true)
   for seed in 0..seeds {
-    for section in report_on(World.random(u64(seed))).split_text("\n\n") {
+    for section in report_on(World.random(u64(seed), has_agreements)).split_text("\n\n") {
       lines = section.lines()
       (_, days) = printed.cut_days(lines[0]) else continue
       for line in lines[1..] {
@@ -64,9 +66,10 @@ fn rows_relied_on(paragraphs: [Text]) -> Set<Int> {
 }
 
 test "the rows that are printed under a finding of control establish it by themselves" {
+  has_agreements = each(false, true)
   var tried = 0
   for seed in 0..seeds {
-    world = World.random(u64(seed))
+    world = World.random(u64(seed), has_agreements)
     report = report_on(world)
     for day in 0..=last_day {
       for finding in findings_on(report, day) {
@@ -105,4 +108,24 @@ test "those registers bring out every kind of line" {
   )
 
   expect reports.count(report => report.contains(wording)) >= 3
+}
+
+test "with agreements, they bring out every kind of line that names a voter" {
+  reports = List.filled_by(seeds, seed => report_on(World.random(u64(seed), has_agreements: true)))
+  ending = each(" votes", "though control doesn't rest on them", "is outside the group")
+  expect reports.count(report => {
+    report.lines().any(line => line.contains(", voted by ") and line.ends_with(ending))
+  }) >= 3
+}
+
+fn excess_and_stale(world: World) -> List<Text> {
+  report_on(world)
+    .split_text("\n\n")
+    .filter(section => section.starts_with("OVERALLOCATED: ") or section.starts_with("STALE: "))
+    .map(section => "{section}")
+}
+
+test "agreements change no word of an overallocation or a stale stake" (seed: u64) {
+  expect excess_and_stale(World.random(seed, has_agreements: true))
+    == excess_and_stale(World.random(seed))
 }

@@ -25,10 +25,16 @@ fn restructured(edit rng: random.Rng) -> World {
 }
 
 test "the log has just what counting and tracing again each day would give" {
+  has_agreements = each(false, true)
   var changed_above = 0
   for seed in 0..seeds {
     var rng = random.new(u64(seed))
-    world = if seed % 2 == 0 { World.random(u64(seed)) } else { restructured(edit rng) }
+    world = if seed % 2 == 0 {
+      World.random(u64(seed), has_agreements)
+    } else {
+      restructured(edit rng)
+    }
+
     register = load(world.files())
     var log = EvidenceLog(company_count)
     var counts = List.filled(company_count, List<Dated<Count>>())

@@ -81,7 +81,7 @@ fn status_name(register: Register, status: Size?) -> Text {
 }
 
 test "the findings are exactly the model's, on every day" (seed: u64, is_narrowed: Bool) {
-  world = World.random(seed)
+  world = World.random(seed, has_agreements: each(false, true))
   register = load(world.files())
   window = if is_narrowed { Period { first: 3, last: 6 } } else { all_days }
   findings = Findings(register, 0, window)
@@ -164,8 +164,9 @@ fn reported_runs(register: Register, findings: Findings) -> List<(Text, Int, Int
 // Some of what matters is rare, such as a new row that declares the same wrong status. So
 // this always tries the same registers, however few inputs a quick run would generate.
 test "each finding begins and ends where the model's does, and cites the row for those days" {
+  has_agreements = each(false, true)
   for seed in 0..100 {
-    world = World.random(u64(seed))
+    world = World.random(u64(seed), has_agreements)
     register = load(world.files())
     expect reported_runs(register, Findings(register, 0, all_days))
       == modeled_runs(world, 0, last_day)
@@ -181,7 +182,7 @@ fn counted_rows(count: Count) -> List<Int> {
 }
 
 test "the holdings that a finding lists are enough, with no others, to establish it" (seed: u64) {
-  world = World.random(seed)
+  world = World.random(seed, has_agreements: each(false, true))
   for finding in Findings(load(world.files()), 0, all_days).misclassified {
     for day in 0..=last_day {
       if not finding.period.covers(day) or finding.mismatch.is_dissolved { continue }

@@ -8,8 +8,9 @@ import ./printed
 const seeds = 60
 
 test "group lists just the model's members, nearest first, row for row" {
+  has_agreements = each(false, true)
   for seed in 0..seeds {
-    world = World.random(u64(seed))
+    world = World.random(u64(seed), has_agreements)
     register = load(world.files())
     for day in 0..=last_day {
       report = list_group(Survey(register, 0, day))
@@ -19,9 +20,10 @@ test "group lists just the model's members, nearest first, row for row" {
 }
 
 test "an issued total that lapses never shortens the list without a warning" {
+  has_agreements = each(false, true)
   var shortened = 0
   for seed in 0..seeds {
-    world = World.random(u64(seed))
+    world = World.random(u64(seed), has_agreements)
     register = load(world.files())
     members = Survey(register, 0, last_day).members()
     for at, issue in world.issues {
@@ -40,8 +42,9 @@ test "an issued total that lapses never shortens the list without a warning" {
 }
 
 test "explain gives the model's verdict and its whole chain, row for row" {
+  has_agreements = each(false, true)
   for seed in 0..seeds {
-    world = World.random(u64(seed))
+    world = World.random(u64(seed), has_agreements)
     register = load(world.files())
     for day in 0..=last_day {
       survey = Survey(register, 0, day)

@@ -20,8 +20,9 @@ fn compared(world: World, day: Int) -> List<Text> {
 
 test "the report is the model's, cell for cell" (seed: u64) {
   day = Int(seed % (last_day + 1))
-  _ = compared(World.random(seed), day)
-  _ = compared(World.random_tangle(seed, day), day)
+  has_agreements = each(false, true)
+  _ = compared(World.random(seed, has_agreements), day)
+  _ = compared(World.random_tangle(seed, day, has_agreements), day)
 }
 
 // Whether two members with figures hold one another's equity.
@@ -40,10 +41,11 @@ fn has_circle(world: World, lines: [Text], day: Int) -> Bool {
 
 // The same registers are tried on every run, so that a quick one can't miss the rarer cases.
 test "the report is the model's on registers that have circles and every kind of note" {
+  has_agreements = each(false, true)
   var lines = List<Text>(), circles = 0
   for seed in 0..400 {
     day = seed % (last_day + 1)
-    world = World.random_tangle(u64(seed), day)
+    world = World.random_tangle(u64(seed), day, has_agreements)
     printed = compared(world, day)
     if has_circle(world, printed, day) { circles += 1 }
     lines.append(printed)
@@ -67,8 +69,30 @@ fn apart_from_equity(world: World, day: Int) -> List<Text> {
 
 test "equity changes no other report, and nobody's status or votes" (seed: u64) {
   day = Int(seed % (last_day + 1))
-  world = World.random_tangle(seed, day)
+  world = World.random_tangle(seed, day, has_agreements: each(false, true))
   var plain = copy world
   for edit issue in plain.issues { issue.equity_each = 1 }
   expect apart_from_equity(world, day) == apart_from_equity(plain, day)
+}
+
+test "agreements that leave the same members change nobody's interest" {
+  var tried = 0
+  for seed in 0..200 {
+    day = seed % (last_day + 1)
+    plain = load(World.random_tangle(u64(seed), day).files())
+    signed = load(World.random_tangle(u64(seed), day, has_agreements: true).files())
+    before = Survey(plain, 0, day)
+    after = Survey(signed, 0, day)
+    if before.members().is_empty() or before.members().sorted() != after.members().sorted() {
+      continue
+    }
+
+    for id in 1..company_count {
+      expect Interests(after).figures(id) == Interests(before).figures(id)
+    }
+
+    tried += 1
+  }
+
+  expect tried >= 40
 }

@@ -23,7 +23,15 @@ pub data IssueRow {
   days: Days,
 }
 
-pub data HoldingRow { holder: Int, company: Int, class: Int, shares: Int, days: Days }
+pub data HoldingRow {
+  holder: Int,
+  company: Int,
+  class: Int,
+  shares: Int,
+  days: Days,
+  voted_by: Int? = none,
+}
+
 pub data StatusRow { company: Int, status: Text, days: Days }
 
 pub table Rule | wording: Str {
@@ -58,7 +66,18 @@ fn random_history(edit rng: random.Rng) -> List<Days> {
   }
 }
 
-pub fn World.random(seed: u64) -> World {
+// Names a voter on about a third of the rows. It may be the holder, and a company's own shares may
+// have one too.
+fn World.add_agreements(edit self, edit rng: random.Rng) {
+  for edit row in @holdings {
+    voter = rng.below(company_count)
+    is_allowed = voter != row.company or voter == row.holder
+    if rng.below(5) < 2 and is_allowed { row.voted_by = voter }
+  }
+}
+
+// The same seed gives the same rows, with agreements or without.
+pub fn World.random(seed: u64, has_agreements: Bool = false) -> World {
   var rng = random.new(seed)
   var world = World { rule: Rule.all[rng.below(3)] }
   for company in 0..company_count {
@@ -87,12 +106,13 @@ pub fn World.random(seed: u64) -> World {
   }
 
   for edit issue in world.issues { issue.equity_each = [0, 1, 1, 2][rng.below(4)] }
+  if has_agreements { world.add_agreements(edit rng) }
   world
 }
 
 // Most random registers are overallocated somewhere, which hides the interests. This one has more
 // holdings, and nearly always issues enough shares for them on one day, often with none to spare.
-pub fn World.random_tangle(seed: u64, day: Int) -> World {
+pub fn World.random_tangle(seed: u64, day: Int, has_agreements: Bool = false) -> World {
   var world = World.random(seed), rng = random.new(~seed)
   days = Days { first: 0, last: last_day }
   for company in 1..company_count {
@@ -108,6 +128,7 @@ pub fn World.random_tangle(seed: u64, day: Int) -> World {
     world.issues[at].issued += world.excess(issue.company, issue.class, day) + rng.below(4) / 2
   }
 
+  if has_agreements { world.add_agreements(edit rng) }
   world
 }
 
@@ -133,8 +154,9 @@ pub fn World.files(self) -> Files {
         "C{row.company},{row.class},{row.votes_each},{row.issued},{row.days.cells()},{row.equity_each}"
       }),
     ),
-    holdings: sheet("holder,company,class,shares,from,to", @holdings.map(row => {
-      "C{row.holder},C{row.company},{row.class},{row.shares},{row.days.cells()}"
+    holdings: sheet("holder,company,class,shares,from,to,voted_by", @holdings.map(row => {
+      voter = row.voted_by.map(id => "C{id}") else ""
+      "C{row.holder},C{row.company},{row.class},{row.shares},{row.days.cells()},{voter}"
     })),
     statuses: sheet("company,status,from,to", @statuses.map(row => {
       "C{row.company},{row.status},{row.days.cells()}"
@@ -154,6 +176,12 @@ pub fn World.excess(self, company: Int, class: Int, day: Int) -> Int {
   held =
     @holdings.filter(row => row.company == company and row.class == class and row.days.has(day))
   held.sum(row => row.shares) - (@issue(company, class, day)?.issued else 0)
+}
+
+pub fn World.voter(self, row: HoldingRow, day: Int) -> Int {
+  named = row.voted_by else return row.holder
+  if row.holder == row.company { return row.holder }
+  if @is_gone(row.holder, day) or @is_gone(named, day) { row.holder } else { named }
 }
 
 pub fn World.votes_of(self, row: HoldingRow, day: Int) -> Int {
@@ -190,7 +218,7 @@ pub fn World.is_enough(self, votes: Int, total: Int) -> Bool {
 pub fn is_in(set: Int, company: Int) -> Bool { ((set >> company) & 1) == 1 }
 
 pub fn World.pooled(self, set: Int, company: Int, day: Int) -> Int {
-  @holdings.sum(row => if row.company == company and is_in(set, row.holder) {
+  @holdings.sum(row => if row.company == company and is_in(set, @voter(row, day)) {
     @votes_of(row, day)
   } else {
     0

@@ -118,9 +118,8 @@ pub fn lines(world: World, day: Int) -> List<Text> {
     var rows = List<Text>()
     for at, row in world.holdings {
       is_held = row.company == company and row.shares > 0 and row.days.has(day)
-      if is_held and row.holder != company and is_in(group, row.holder) {
-        rows.push("{at + first_row}")
-      }
+      is_groups = is_in(group, row.holder) or is_in(group, world.voter(row, day))
+      if is_held and row.holder != company and is_groups { rows.push("{at + first_row}") }
     }
 
     if rows.is_empty() or world.is_gone(company, day) { continue }

@@ -29,11 +29,11 @@ fn is_member(world: World, company: Int, day: Int) -> Bool {
   is_in(world.group(day), company) and not world.is_gone(company, day)
 }
 
-// Whether the holder was inside the group before the company that it holds shares in.
+// Whether the voter was inside the group before the company that it votes in.
 fn is_founding(world: World, row: HoldingRow, day: Int) -> Bool {
-  world.distance(row.holder, day) is some(holder)
+  world.distance(world.voter(row, day), day) is some(voter)
     and world.distance(row.company, day) is some(company)
-    and holder < company
+    and voter < company
 }
 
 // Returns the holdings in a company that carry votes, or would if their holder could cast them.
@@ -52,15 +52,16 @@ fn voting_rows(world: World, company: Int, day: Int) -> List<(Int, HoldingRow)> 
 
 // Returns none for a holding that the count should leave out.
 fn effect(world: World, row: HoldingRow, day: Int) -> Text? {
-  if is_member(world, row.holder, day) {
+  voter = world.voter(row, day)
+  if is_member(world, voter, day) {
     votes = many(world.votes_of(row, day), "vote")
     is_later = is_member(world, row.company, day) and not is_founding(world, row, day)
     return if is_later { "{votes}, though control doesn't rest on them" } else { votes }
   }
 
-  if world.is_gone(row.holder, day) { return "not counted: {dissolution(world, row.holder)}" }
-  if world.declared(row.holder, day) == "none" { return none }
-  "not counted: C{row.holder} is outside the group"
+  if world.is_gone(voter, day) { return "not counted: {dissolution(world, voter)}" }
+  if voter == row.holder and world.declared(voter, day) == "none" { return none }
+  "not counted: C{voter} is outside the group"
 }
 
 fn count(world: World, opening: Str, company: Int, day: Int, is_link: Bool) -> Text {
@@ -76,8 +77,10 @@ fn count(world: World, opening: Str, company: Int, day: Int, is_link: Bool) -> T
     if row.holder == company {
       own += "\n{holding_line(at, row)} in itself, left out of the total"
     } else if not is_link or is_founding(world, row, day) {
-      others += "\n{holding_line(at, row)}, {effect(world, row, day) else continue}"
-      if is_member(world, row.holder, day) { votes += world.votes_of(row, day) }
+      voter = world.voter(row, day)
+      voted_by = if voter == row.holder { "" } else { ", voted by C{voter}" }
+      others += "\n{holding_line(at, row)}{voted_by}, {effect(world, row, day) else continue}"
+      if is_member(world, voter, day) { votes += world.votes_of(row, day) }
     }
   }
 
@@ -97,8 +100,9 @@ fn counts(world: World, company: Int, day: Int) -> List<Text> {
   for _ in 0..company_count {
     for link in needed.keys() {
       for (_, row) in voting_rows(world, link, day) {
-        is_counted = link == company and is_member(world, row.holder, day)
-        if is_counted or is_founding(world, row, day) { needed.add(row.holder) }
+        voter = world.voter(row, day)
+        is_counted = link == company and is_member(world, voter, day)
+        if is_counted or is_founding(world, row, day) { needed.add(voter) }
       }
     }
   }
@@ -184,7 +188,9 @@ fn warnings_of_left_out(world: World, day: Int) -> List<Text> {
       row.company == company and row.shares > 0 and row.days.has(day)
     })
 
-    if not held.any(row => row.holder == 0 or is_member(world, row.holder, day)) { continue }
+    is_held = held.any(row => row.holder == 0 or is_member(world, row.holder, day))
+    is_voted = held.any(row => is_member(world, world.voter(row, day), day))
+    if not is_held and not is_voted { continue }
     for class in 0..class_count {
       if world.excess(company, class, day) <= 0 { continue }
       reason = match world.issue(company, class, day)?.votes_each {
