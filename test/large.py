@@ -18,13 +18,15 @@ def date(day):
 def write_register(folder, count, holdings, statuses, **replaced):
     """Company C0 is the parent, X is an outsider, and each company has issued 1,000 shares.
 
+    The holdings may all end with a voter.
     The rows of any sheet can be replaced, by its name with `_rows` added."""
+    voted_by = ",voted_by" if holdings[0].count(",") == 6 else ""
     sheets = {
         "companies": ["company,name,dissolved", "X,,"] + [f"C{i},," for i in range(count)],
         "thresholds": ["status,votes,control", "subsidiary,more than 50%,yes"],
         "classes": ["company,class,votes_per_share,issued,from,to"]
         + [f"C{i},A,1,1000,{date(0)}," for i in range(count)],
-        "holdings": ["holder,company,class,shares,from,to"] + holdings,
+        "holdings": [f"holder,company,class,shares,from,to{voted_by}"] + holdings,
         "statuses": ["company,status,from,to"] + [f"C{i},subsidiary,{date(0)}," for i in statuses],
     }
     os.makedirs(folder, exist_ok=True)
@@ -65,6 +67,12 @@ def tiers(count, width):
         for _ in range(3):
             rows += [f"C{rng.choice(above)}{row}" for row in traded_stake(rng, "", i, 200, 300, 3)]
     return rows
+
+
+def signed_over(row):
+    """X holds the shares, and their old holder votes them, unless they're its own."""
+    holder, company, rest = row.split(",", 2)
+    return f"X,{company},{rest},{'' if holder == company else holder}"
 
 
 def faults(rng, count):
@@ -119,6 +127,20 @@ run("group lapsed --on 2020-01-01", 0, "0 companies.\n\nWarning: C1 is left out,
 # The sound one, with one company in fifty undeclared for the whole time.
 write_register("undeclared", 1000, web(1000), [i for i in range(1, 1000) if i % 50])
 run("check undeclared", 1, "19 findings (19 misclassified, 0 overallocated, 0 stale)")
+
+# The sound one, with all of the group's votes signed over to it by X.
+signed = [signed_over(row) for row in web(1000)]
+write_register("signed", 1000, signed, range(1, 1000))
+if run("check signed", 0, "19,980 holdings: no findings.")[1] > 3 * unit:
+    sys.exit("agreements made the check over three times as slow")
+run("group signed --on 2020-01-01", 0, "controls 999 companies")
+run("explain signed C999 --on 2020-01-01", 0, ", voted by C0, ")
+run("interests signed --on 2020-01-01", 0, ",0.0000,0.0000,100.0000,")
+
+# The same, once X has been dissolved and all of its agreements have lapsed.
+partner_gone = ["X,,2019-12-31"] + [f"C{i},," for i in range(1000)]
+write_register("unsigned", 1000, signed, range(1, 1000), companies_rows=partner_gone)
+run("check unsigned --from 2019-01-01", 1, "(999 misclassified, 0 overallocated, ")
 
 # A group of under a third the size, whose statuses haven't been entered yet.
 write_register("unentered", 300, web(300), [])
