@@ -35,6 +35,18 @@ spec fn votes_cast(class: ShareClass, voter: CompanyId, issuer: CompanyId, day: 
   shares_voted(class.holdings, voter, issuer, day) * issue.votes_per_share
 }
 
+// The votes of all the shares that others hold in a company. Agreements play no part in this.
+spec fn votes_held(class: ShareClass, issuer: CompanyId, day: Day) -> Int {
+  issue = class.issue_on(day) else return 0
+  shares_of_others(class.holdings, issuer, day) * issue.votes_per_share
+}
+
+spec fn shares_of_others(holdings: [Holding], issuer: CompanyId, day: Day) -> Int {
+  holdings.sum(holding => {
+    if holding.holder != issuer and holding.period.covers(day) { holding.shares } else { 0 }
+  })
+}
+
 spec fn votes_outstanding(class: ShareClass, issuer: CompanyId, day: Day) -> Int {
   issue = class.issue_on(day) else return 0
   max(issue.shares - shares_held(class.holdings, issuer, day), 0) * issue.votes_per_share
@@ -110,6 +122,12 @@ pub fn Ballot.new(company: Company, id: CompanyId, day: Day) -> Ballot {
     }
   }
 
+  // Between them, the voters have each row's votes just once.
+  claim if company.exists_on(day) {
+    result.stakes.sum(stake => stake.votes)
+      == company.classes.sum(class => votes_held(class, id, day))
+  }
+
   // Its own shares never vote, whoever they're signed over to.
   claim every stake in result.stakes { stake.holding.holder != id }
 
@@ -125,6 +143,9 @@ fn Ballot.add_class(edit self, class: ShareClass, at: Size, issuer: CompanyId, d
   claim every voter: CompanyId {
     votes_of(@stakes, voter) == votes_of(old @stakes, voter) + votes_cast(class, voter, issuer, day)
   }
+
+  claim @stakes.sum(stake => stake.votes)
+    == (old @stakes).sum(stake => stake.votes) + votes_held(class, issuer, day)
 
   claim if (old @stakes).all(stake => stake.holding.holder != issuer) {
     @stakes.all(stake => stake.holding.holder != issuer)
@@ -144,6 +165,10 @@ fn Ballot.add_class(edit self, class: ShareClass, at: Size, issuer: CompanyId, d
       shares = shares_voted(class.holdings[..done], voter, issuer, day)
       votes_of(@stakes, voter) == votes_of(old @stakes, voter) + shares * issue.votes_per_share
     }
+
+    invariant @stakes.sum(stake => stake.votes)
+      == (old @stakes).sum(stake => stake.votes)
+        + shares_of_others(class.holdings[..done], issuer, day) * issue.votes_per_share
 
     if not holding.is_held_on(day) { continue }
     if holding.holder == issuer {

@@ -117,3 +117,15 @@ pub fn Equity.held_by(self, holder: CompanyId) -> i128 {
 
   @portions.sum(portion => if portion.holder == holder { portion.equity } else { 0 })
 }
+
+pub proof fn agreements_move_no_equity(
+  company: Company,
+  other: Company,
+  id: CompanyId,
+  holder: CompanyId,
+  day: Day,
+) {
+  require company.is_signed_over(other)
+  claim equity_on(company, id, day) == equity_on(other, id, day)
+  claim equity_held(company, holder, day) == equity_held(other, holder, day)
+}

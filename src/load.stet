@@ -1,5 +1,5 @@
 // Builds a Register from the office's files, or refuses them with everything that's wrong.
-import ./period { end_of_time }
+import ./period { Day, end_of_time }
 import ./register {
   Agreement, Company, CompanyId, Declaration, Holding, Issue, Register, ShareClass,
   max_equity_per_share, max_shares, max_votes_per_share,
@@ -138,6 +138,20 @@ fn Draft.add_holding(edit self, row: Row) {
 }
 
 fn Draft.agreement(self, row: Row, holder: CompanyId, issuer: CompanyId) -> Agreement? {
+  require holder < @companies.size
+  spec is_signed = row.is_filled("voted_by") and @ids.get(row.cell("voted_by")) != holder
+
+  // An agreement is with the company in the cell, and stands just while both parties exist.
+  claim if succeeds { (result is not none) == is_signed }
+  claim if succeeds and result is some(agreement) {
+    @ids.get(row.cell("voted_by")) == agreement.voter
+      and agreement.voter != issuer
+      and every day: Day {
+        (day <= agreement.last)
+          == (@companies[holder].exists_on(day) and @companies[agreement.voter].exists_on(day))
+      }
+  }
+
   if not row.is_filled("voted_by") { return none }
   voter = @company_id(row, "voted_by")
   if voter == holder { return none }

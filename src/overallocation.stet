@@ -124,3 +124,14 @@ fn totals_during(class: ShareClass, period: Period) -> List<Dated<Totals>> {
     first = last + 1
   }
 }
+
+pub proof fn agreements_change_no_overallocation(
+  register: Register,
+  other: Register,
+  id: CompanyId,
+  at: Size,
+  day: Day,
+) {
+  require register.is_signed_over(other)
+  claim is_overallocated(register, id, at, day) == is_overallocated(other, id, at, day)
+}

@@ -115,6 +115,26 @@ pub spec fn Register.is_reweighted(self, other: Register) -> Bool {
     and every id, company in @companies { company.is_reweighted(other.companies[id]) }
 }
 
+// Whether the rows are the same, apart from their agreements.
+pub spec fn ShareClass.is_signed_over(self, other: ShareClass) -> Bool {
+  @issues == other.issues
+    and @holdings.size == other.holdings.size
+    and every at, holding in @holdings {
+      other.holdings[at] == Holding { ..holding, agreement: other.holdings[at].agreement }
+    }
+}
+
+pub spec fn Company.is_signed_over(self, other: Company) -> Bool {
+  @dissolved == other.dissolved
+    and @classes.size == other.classes.size
+    and every at, class in @classes { class.is_signed_over(other.classes[at]) }
+}
+
+pub spec fn Register.is_signed_over(self, other: Register) -> Bool {
+  @companies.size == other.companies.size
+    and every id, company in @companies { company.is_signed_over(other.companies[id]) }
+}
+
 // Returns the last day before the row next begins or ends, or its agreement lapses.
 fn Holding.steady_until(self, day: Day) -> Day {
   claim result >= day

@@ -130,6 +130,19 @@ fn stale_period(holding: Holding, party: Company, window: Period) -> Period? {
   holding.period.overlap(afterward)
 }
 
+pub proof fn agreements_change_no_stale_stake(
+  register: Register,
+  other: Register,
+  party: CompanyId,
+  day: Day,
+) {
+  require register.is_signed_over(other)
+  claim every id, company in register.companies, at, class in company.classes, place, holding in class.holdings {
+    is_stale(register, id, at, holding, party, day)
+      == is_stale(other, id, at, other.companies[id].classes[at].holdings[place], party, day)
+  }
+}
+
 test "a holding may last until the day of the dissolution, and is stale from the next" {
   party = Company { code: "A", name: "", row: 2, dissolved: 50 }
   window = Period { first: 0, last: 99 }
