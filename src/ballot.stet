@@ -1,10 +1,19 @@
 // Who has how many of one company's votes on one day.
 import ./period { Day }
-import ./register { Company, CompanyId, Holding, Issue, ShareClass }
+import ./register { Company, CompanyId, Holding, Issue, ShareClass, Shares }
 import ./threshold { Votes }
 
-// Each `class` is a position in the company's classes. `voter` has the holding's votes that day.
-pub data Stake { class: Size, holding: Holding, voter: CompanyId, votes: Votes } where votes >= 0
+// Each `class` is a position in the company's classes. A stake is a row of holdings.csv as it
+// stands that day. A long check keeps millions of them, so they leave out the row's dates.
+pub data Stake {
+  class: Size,
+  row: Int,
+  holder: CompanyId,
+  shares: Shares,
+  voter: CompanyId,
+  votes: Votes,
+} where votes >= 0
+
 pub data ClassInIssue { class: Size, issue: Issue }
 
 // Classes without votes are left out.
@@ -67,7 +76,9 @@ spec fn stakes_among(
     .filter(holding => holding.is_held_on(day) and holding.holder != issuer)
     .map(holding => Stake {
       class: at,
-      holding,
+      row: holding.row,
+      holder: holding.holder,
+      shares: holding.shares,
       voter: holding.voter_on(day),
       votes: holding.shares * issue.votes_per_share,
     })
@@ -129,7 +140,7 @@ pub fn Ballot.new(company: Company, id: CompanyId, day: Day) -> Ballot {
   }
 
   // Its own shares never vote, whoever they're signed over to.
-  claim every stake in result.stakes { stake.holding.holder != id }
+  claim every stake in result.stakes { stake.holder != id }
 
   var ballot = Ballot {}
   if not company.exists_on(day) { return ballot }
@@ -147,8 +158,8 @@ fn Ballot.add_class(edit self, class: ShareClass, at: Size, issuer: CompanyId, d
   claim @stakes.sum(stake => stake.votes)
     == (old @stakes).sum(stake => stake.votes) + votes_held(class, issuer, day)
 
-  claim if (old @stakes).all(stake => stake.holding.holder != issuer) {
-    @stakes.all(stake => stake.holding.holder != issuer)
+  claim if (old @stakes).all(stake => stake.holder != issuer) {
+    @stakes.all(stake => stake.holder != issuer)
   }
 
   if class.issue_on(day)?.votes_per_share == 0 { return }
@@ -171,16 +182,20 @@ fn Ballot.add_class(edit self, class: ShareClass, at: Size, issuer: CompanyId, d
         + shares_of_others(class.holdings[..done], issuer, day) * issue.votes_per_share
 
     if not holding.is_held_on(day) { continue }
+    stake = Stake {
+      class: at,
+      row: holding.row,
+      holder: holding.holder,
+      shares: holding.shares,
+      voter: holding.voter_on(day),
+      votes: i128(holding.shares) * issue.votes_per_share,
+    }
+
     if holding.holder == issuer {
       own_shares += holding.shares
-      @own_stakes.push(Stake { class: at, holding, voter: issuer, votes: 0 })
+      @own_stakes.push(Stake { ..stake, voter: issuer, votes: 0 })
     } else {
-      @stakes.push(Stake {
-        class: at,
-        holding,
-        voter: holding.voter_on(day),
-        votes: i128(holding.shares) * issue.votes_per_share,
-      })
+      @stakes.push(stake)
     }
   }
 

@@ -27,8 +27,8 @@ test "each class has its own votes, and a company's own shares have none" {
 
   ballot = Ballot(company(classes), issuer, each(1, 10))
   expect ballot.total == 180
-  expect ballot.stakes.map(stake => (stake.holding.holder, stake.votes)) == [(1, 30), (2, 40)]
-  expect ballot.own_stakes.map(stake => stake.holding.shares) == [20]
+  expect ballot.stakes.map(stake => (stake.holder, stake.votes)) == [(1, 30), (2, 40)]
+  expect ballot.own_stakes.map(stake => stake.shares) == [20]
   expect ballot.overallocated_classes.is_empty()
 }
 

@@ -1,5 +1,4 @@
-import ./period { Period }
-import ./register { Holding, Shares }
+import ./register { Shares }
 
 const majority = Threshold { numerator: 1, denominator: 2, is_inclusive: false }
 
@@ -7,8 +6,8 @@ const majority = Threshold { numerator: 1, denominator: 2, is_inclusive: false }
 fn ballots_of(count: Size, holdings: [(CompanyId, CompanyId, Shares)]) -> List<Ballot> {
   var ballots = List.filled(count, Ballot { total: 100 })
   for (holder, company, shares) in holdings {
-    holding = Holding { holder, shares, period: Period { first: 0, last: 0 }, row: 2 }
-    ballots[company].stakes.push(Stake { class: 0, holding, voter: holder, votes: shares })
+    stake = Stake { class: 0, row: 2, holder, shares, voter: holder, votes: shares }
+    ballots[company].stakes.push(stake)
   }
 
   ballots

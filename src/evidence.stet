@@ -106,9 +106,9 @@ fn role(survey: Survey, company: CompanyId, stake: Stake) -> Role? {
     return if is_later { :later } else { :pooled }
   }
 
-  if stake.voter != stake.holding.holder { return :outside }
+  if stake.voter != stake.holder { return :outside }
 
-  holder = survey.register.companies[stake.holding.holder]
+  holder = survey.register.companies[stake.holder]
   if not holder.exists_on(survey.day) { return :dissolved }
   if holder.declaration_on(survey.day)?.status is not none { :outside } else { none }
 }

@@ -13,7 +13,7 @@ fn day(text: Str) -> Int {
 }
 
 fn rows(count: Count) -> List<(Int, Role)> {
-  count.entries.map(entry => (entry.stake.holding.row, entry.role))
+  count.entries.map(entry => (entry.stake.row, entry.role))
 }
 
 test "control by pooled votes is traced back to the parent" {

@@ -178,7 +178,7 @@ test "each finding begins and ends where the model's does, and cites the row for
 }
 
 fn counted_rows(count: Count) -> List<Int> {
-  count.entries.filter(entry => entry.role.is_counted).map(entry => entry.stake.holding.row)
+  count.entries.filter(entry => entry.role.is_counted).map(entry => entry.stake.row)
 }
 
 test "the holdings that a finding lists are enough, with no others, to establish it" (seed: u64) {

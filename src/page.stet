@@ -66,8 +66,8 @@ pub fn Page.count_rows(edit self, depth: Size, count: Count) {
   }
 
   for stake in count.own_stakes {
-    shares = amount(stake.holding.shares, "{company.classes[stake.class].name} share")
-    place = Sheet.holdings.place(stake.holding.row)
+    shares = amount(stake.shares, "{company.classes[stake.class].name} share")
+    place = Sheet.holdings.place(stake.row)
     @line(depth, "{place}: {company.code} holds {shares} in itself, left out of the total")
   }
 
@@ -79,11 +79,11 @@ pub fn Page.count_rows(edit self, depth: Size, count: Count) {
 }
 
 fn Page.entry_text(self, company: Company, entry: Entry) -> Text {
-  holding = entry.stake.holding
-  holder = @register.companies[holding.holder]
-  voter = @register.companies[entry.stake.voter]
-  shares = amount(holding.shares, "{company.classes[entry.stake.class].name} share")
-  votes = amount(entry.stake.votes, "vote")
+  stake = entry.stake
+  holder = @register.companies[stake.holder]
+  voter = @register.companies[stake.voter]
+  shares = amount(stake.shares, "{company.classes[stake.class].name} share")
+  votes = amount(stake.votes, "vote")
   effect = match entry.role {
     :pooled => votes
     :later => "{votes}, though control doesn't rest on them"
@@ -91,8 +91,8 @@ fn Page.entry_text(self, company: Company, entry: Entry) -> Text {
     :dissolved => "not counted: {dissolution(holder)}"
   }
 
-  voted_by = if entry.stake.voter == holding.holder { "" } else { ", voted by {voter.code}" }
-  "{Sheet.holdings.place(holding.row)}: {holder.code} holds {shares}{voted_by}, {effect}"
+  voted_by = if stake.voter == stake.holder { "" } else { ", voted by {voter.code}" }
+  "{Sheet.holdings.place(stake.row)}: {holder.code} holds {shares}{voted_by}, {effect}"
 }
 
 expect percentage(1, 2) == "50%"
