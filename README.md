@@ -40,8 +40,8 @@ are controlled on one day, and `explain` shows why one of them is, or isn't. The
     Warning: Gamma (G) is left out, but its ord shares are overallocated.
 
 They're for each company that exists that day and is outside the group, though the parent or a
-member holds shares of any class in it. It gets a line for each class that's overallocated, whoever
-holds it, unless that day's row gives the class no votes. The lines follow the order of
+member holds or votes shares of any class in it. It gets a line for each class that's overallocated,
+whoever holds it, unless that day's row gives the class no votes. The lines follow the order of
 companies.csv, and then of classes.csv. Whatever such a company controls may be missing too, with no
 line of its own. A warning changes neither the list nor the exit code.
 
@@ -51,7 +51,7 @@ command or the register is refused, and 3 if the report couldn't be written.
 ## Interests
 
 `interests` prints CSV, with a line for each company but the parent that exists that day, and has
-shares of any class held by the parent or a member. It refuses a parent that has been dissolved.
+shares of any class held or voted by the parent or a member. It refuses a dissolved parent.
 
     company,name,status,controlled,votes,direct,interest,minority,rows,note
     MS,Marlowe Shipping,wholly owned,yes,100.0000,100.0000,100.0000,0.0000,2,
@@ -70,7 +70,7 @@ smallest answer that fits all of those sums. Percentages are rounded down to fou
 | votes | The group's percentage of the votes, or blank if none are outstanding. |
 | direct | The percentage of the equity that the parent itself holds. |
 | minority | 100 less the printed `interest`, or blank if the company isn't controlled. |
-| rows | The rows of holdings.csv with that day's holdings in it by the parent and other members. |
+| rows | The rows of holdings.csv with that day's holdings in it that the parent or a member holds or votes, apart from its own shares. |
 
 If `direct`, `interest` and `minority` can't be known, they're blank, and `note` has the first of:
 
@@ -96,6 +96,19 @@ classes.csv may also have a column `equity_per_share`, which is each share's wei
 while that row stands. It's a whole number from 0 to 1,000,000,000, and a blank cell or a missing
 column means 1. It never changes who is controlled, or any company's status.
 
+holdings.csv may also have a column `voted_by`, for votes that are signed over by agreement. A code
+there gives the row's votes to that company, so they count for the group just when it's the parent
+or a member. A blank cell, a missing column or the holder's own code changes nothing. Any other code
+must be listed, and can't be the company whose shares they are. On days after the holder or the voter
+is dissolved, the cell counts as blank. Counts and chains follow the voter, and name both companies:
+
+    holdings.csv row 3: X holds 10 ord shares, voted by P, 10 votes
+    holdings.csv row 4: P holds 20 ord shares, voted by Y, not counted: Y is outside the group
+
+Status goes by votes alone, even "wholly owned", and equity stays with the holder. Shares that a
+company holds in itself have no votes to sign over. For an agreement that begins or ends while the
+shares are held, split the holding into two rows.
+
 Dates are like 2026-03-31. `from` and `to` are both included, and a blank `to` means that the row
 still stands. `dissolved` is the last day on which the company existed. Numbers are plain digits.
 
@@ -118,8 +131,11 @@ any records, parent and days, and src/standing.stet defines control and status f
 
 Proved:
 - A company's votes on a day are its shares times their class's votes, exactly. Those that it holds
-  in itself count for nobody, and are left out of its total. Thresholds are compared without
-  rounding.
+  in itself count for nobody, even if they're signed over, and are left out of its total. Thresholds
+  are compared without rounding.
+- Every other row's votes count just once, for the company that votes it that day.
+- Changing agreements never changes a company's equity or how much of it anyone holds, and never adds
+  or removes an overallocation or a stale stake.
 - The group on a day is exactly the companies that control reaches from the parent, by that day's
   rows and the office's threshold. That holds when `check` carries counts on from earlier days.
 - Companies that could only be controlled through one another's votes all stay outside, and so does
@@ -136,7 +152,7 @@ Proved:
   above, once each, in the order that they were read. None of those companies is controlled.
 - A count of votes on one day has only that day's holdings, none of them twice, and its votes are
   the sum of those that it counts. For a controlled company, those that control is said to rest on
-  are enough by themselves, and their holders joined the group before it.
+  are enough by themselves, and their voters joined the group before it.
 - The chain from a company has every member that its count relies on, back to the parent.
 - Changing shares' equity never changes who is controlled, or any company's status.
 - `interests` picks exactly the companies described above, in the order that they were read.
@@ -154,13 +170,17 @@ Checked on every run of `interests`:
   down. That the check always passes is only tested.
 
 Only tested:
-- Reading the files, and refusing bad ones, including those with ditto marks. One part is proved: a
-  row's period has the dates in its cells, and only a blank `to` stands for "onward".
-- Whether a row stands or a company exists on a day, which issued total and declaration apply, and
-  how many shares of a class are held. The proofs take these short definitions from the code.
+- Reading the files, and refusing bad ones, including those with ditto marks. Two parts are proved. A
+  row's period has the dates in its cells, and only a blank `to` stands for "onward". An agreement
+  that's read is with the company in its cell, never the one whose shares they are, and its last day
+  is the last on which both holder and voter exist.
+- Whether a row stands or a company exists on a day, who votes a row, which issued total and
+  declaration apply, and how many shares of a class are held. The proofs take these short definitions
+  from the code.
+- That a register without agreements gets the same answers as it did before there were any.
 - Gathering each day's counts and chain into a misclassification, which reuses the day before's
   chain if none of its counts changed.
-- A count's lines on issued totals, own shares, outside holders and overallocation.
+- A count's lines on issued totals, own shares, outside voters and overallocation.
 - The totals and rows under an overallocation, and that an overallocation, or a stake that outlasts
   a company, is one finding for each unbroken run of days.
 - Which of its two forms a warning from `group` takes, and that an issued total which lapses never
@@ -169,8 +189,9 @@ Only tested:
 - Running the right command, all of the wording, printing it, and exiting with the verdict.
 
 The tests compare the findings, and where each begins and ends, with a plain day-by-day model on
-random registers. They also read back the text of all four reports, and compare it with the model
-row for row. The rows that `check` prints under a finding of control must be enough by themselves.
+random registers, with agreements and without. They also read back the text of all four reports, and
+compare it with the model row for row. The rows that `check` prints under a finding of control must
+be enough by themselves.
 
 Array bounds and overflow are checked at run time. It isn't proved that a run ends, or that it never
 stops at one of those checks.
