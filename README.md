@@ -126,63 +126,73 @@ meet the lowest threshold that has `yes` under `control`. NOTES.md has the finer
 
 ## What's proved, and what's tested
 
-The proofs begin once the files have been read, and end before the report is worded. They hold for
-any records, parent and days, and src/standing.stet defines control and status for them.
+The proofs cover the work between reading the files and wording the report, for any register, parent
+and days. They take the rows as they were read, so shares that are overallocated or entered twice
+still count. src/standing.stet defines control and status for them.
 
-Proved:
-- A company's votes on a day are its shares times their class's votes, exactly. Those that it holds
-  in itself count for nobody, even if they're signed over, and are left out of its total. Thresholds
-  are compared without rounding.
-- Every other row's votes count just once, for the company that votes it that day.
-- Changing agreements never changes a company's equity or how much of it anyone holds, and never adds
-  or removes an overallocation or a stale stake.
+Proved about votes and control:
+- A holding's votes are exactly its shares times their class's votes. They count just once, for the
+  company that votes them that day.
+- Shares that a company holds in itself count for nobody, even if they're signed over, and are left
+  out of its total.
 - The group on a day is exactly the companies that control reaches from the parent, by that day's
-  rows and the office's threshold. That holds when `check` carries counts on from earlier days.
+  rows and the office's threshold. Thresholds are compared without rounding.
 - Companies that could only be controlled through one another's votes all stay outside, and so does
   a dissolved company.
 - The status found is the strictest that the group's votes meet. It's one that means control just
   when the company is controlled.
-- The findings have every misclassified company, overallocated class and stale stake, on exactly the
-  days that it's wrong within `--from` and `--to`, and nothing else.
+- Changing shares' equity never changes who is controlled, or any company's status.
+- Changing agreements never changes a company's equity or how much of it anyone holds, and never adds
+  or removes an overallocation or a stale stake. It can still change the parent's interest, by
+  changing who is a member.
+
+Proved about `check`:
+- It finds every misclassified company, overallocated class and stale stake, on exactly the days that
+  it's wrong within `--from` and `--to`, and nothing else.
 - A misclassification has the right declaring row, status and control for all of its days. No two
   for one company overlap, or could have been joined.
-- The check's verdict is 0 if nothing is wrong on those days, and otherwise 1.
-- The list of members has each controlled company once, after those that its control rests on.
-- The companies and classes that are picked for `group`'s warnings are exactly those described
-  above, once each, in the order that they were read. None of those companies is controlled.
-- A count of votes on one day has only that day's holdings, none of them twice, and its votes are
-  the sum of those that it counts. For a controlled company, those that control is said to rest on
-  are enough by themselves, and their voters joined the group before it.
-- The chain from a company has every member that its count relies on, back to the parent.
-- Changing shares' equity never changes who is controlled, or any company's status.
-- `interests` picks exactly the companies described above, in the order that they were read.
+- Its verdict is 0 if nothing is wrong on those days, and otherwise 1.
+
+Proved about `group` and `explain`:
+- `group` lists each controlled company once, after those that its control rests on.
+- It warns of exactly the companies and classes described above, once each and in that order. None of
+  those companies is controlled.
+- A count of votes lists only that day's holdings, none of them twice, and the ones that it counts add
+  up to its figure.
+- The holdings that control is said to rest on are enough by themselves, and their voters joined the
+  group before the company did.
+- The chain in `explain` has every member that the count relies on, back to the parent.
+
+`check` uses the same counts and chains. That it puts the right ones under each finding, on the right
+days, is only tested.
+
+Proved about `interests`:
+- It lists exactly the companies described above, in the order of companies.csv.
 - A company's equity, and how much of it each member holds, are those of that day's rows.
 - Figures are blank just when one of the three notes applies, and the note is the first that does.
-  None are known for a company that's `overallocated`, or anywhere down a line of members' equity
-  from one.
+- An `overallocated` company has blank figures. If it's a member, so has each company whose equity it
+  holds, directly or through other members. But its overallocation can also put another company
+  wrongly inside or outside the group, and that alone brings the other company no note.
 - `direct` is the exact fraction rounded down.
 
 Checked on every run of `interests`:
-- The arithmetic that finds the interests isn't proved, so its exact answer is put back into every
-  sum, and the program stops if one doesn't hold, or if an interest is outside 0 to 100%. It's proved
-  that an answer which passes is the smallest that fits, that it gives nothing to companies whose
-  equity the group only holds through one another, and that each `interest` is that answer rounded
-  down. That the check always passes is only tested.
+- Each `interest` is the exact one rounded down, and a circle never creates an interest that the
+  parent's own equity doesn't lead to. The arithmetic isn't proved. Instead the program puts its
+  answer back into every sum, and stops if one doesn't hold, or if a figure is outside 0 to 100%. It's
+  proved that an answer which passes is the right one. That it always passes is only tested.
 
 Only tested:
-- Reading the files, and refusing bad ones, including those with ditto marks. Two parts are proved. A
-  row's period has the dates in its cells, and only a blank `to` stands for "onward". An agreement
-  that's read is with the company in its cell, never the one whose shares they are, and its last day
-  is the last on which both holder and voter exist.
-- Whether a row stands or a company exists on a day, who votes a row, which issued total and
-  declaration apply, and how many shares of a class are held. The proofs take these short definitions
-  from the code.
+- Reading the files, and refusing bad ones, including those with ditto marks. Two parts are proved:
+  - A row runs between the dates in its cells, and has no end if `to` is blank.
+  - An agreement is with the company in `voted_by`, never the one whose shares they are, and lapses
+    once the holder or the voter is dissolved.
+- The short definitions that the proofs share with the code: whether a row stands or a company exists
+  on a day, who votes a row, which issued total and declaration apply, and whether a class is
+  overallocated.
 - That a register without agreements gets the same answers as it did before there were any.
-- Gathering each day's counts and chain into a misclassification, which reuses the day before's
-  chain if none of its counts changed.
 - A count's lines on issued totals, own shares, outside voters and overallocation.
-- The totals and rows under an overallocation, and that an overallocation, or a stake that outlasts
-  a company, is one finding for each unbroken run of days.
+- The totals and rows under an overallocation, and that an overallocation or a stale stake is one
+  finding for each unbroken run of days.
 - Which of its two forms a warning from `group` takes, and that an issued total which lapses never
   shortens the list without a warning.
 - The `votes` percentage, `minority` and `rows` of `interests`, and refusing a dissolved parent.
@@ -198,11 +208,12 @@ stops at one of those checks.
 
 Checking 1,000 companies with 20,000 holdings over 25 years takes about 2 seconds. If all of them are
 misclassified throughout, it takes about 20 seconds and 750 MB of memory, and the report is 290 MB,
-since each finding lists its whole chain. `--from` and `--to` cut that down. Outside shareholders
-add to the time too: 2,000 of them take about a second, and 20,000 about 25.
+since each finding lists its whole chain. A link's rows are listed again whenever one changes, so 100
+findings below a company that was bought in 1,000 lots take 6 GB. `--from` and `--to` cut that down.
+Outside shareholders add to the time too: 2,000 of them take about a second, and 20,000 about 25.
 
 `interests` takes about 0.3 seconds on a chain of 1,000 companies with 20,000 holdings, the largest
 numbers and a circle of 40, and about 2 seconds if they're all in such circles. Much larger circles
-are slow: with a few holders for each company, one of 400 takes about 8 seconds, and one of 800 about
-150. Memory grows with the square of the group's size, to about 500 MB for 20,000 companies of 1,000
-shares each.
+are slow: with a few holders for each company, one of 400 takes from 8 to 45 seconds, and one of 500
+can take 6 minutes or more. Memory grows with the square of the group's size, to about 500 MB for
+20,000 companies of 1,000 shares each.
