@@ -68,3 +68,51 @@ Each of these was seen. They look deliberate, but could hurt a user. A has 100 s
 
 Also seen, and already accepted by the owner: a transfer on one day counts twice, repeated rows add
 up, and many outside shareholders are slow (75 seconds for 100,000).
+
+## 2027-01-07, at 7f03d3a
+
+No new bug. The code hasn't changed since the review above, and its bug 1 is still there: the same
+register took 165 seconds.
+
+### What was tried
+- 6,000 random registers against a new model, for `explain` and for `check` with and without `--from`
+  and `--to`. It compared every day of each finding, every line of each count and chain, and the totals
+  and rows under each overallocation. The files had shuffled rows and columns, blank rows, padded cells
+  and notes of several lines, so the row numbers were tried too. All agreed.
+- The command line: repeated and empty options, the first and last possible days, codes such as `help`
+  and `-h`, a subsidiary or a dissolved company as the parent, closed or full outputs, and the output of
+  `interests` in place of companies.csv. A CSV file that's a link out of its folder is refused.
+- Rules that meet: an agreement whose holder is dissolved, own shares that are signed over or exceed the
+  issued total, lapsed classes, a wholly owned circle, and names with line breaks or direction marks.
+- Other large shapes. 500 companies with 20 holders each took 5 seconds to check, or 13 if none was
+  declared. A row a month for each stake in 500 companies, 300,000 in all, took 3. `interests` on 20,000
+  small stakes in listed companies took 3 seconds and 1.5 GB, where README.md's smaller ones take 500 MB.
+
+### For the owner to decide
+Each of these was seen. None breaks a written rule, but each could hurt a user. The numbers carry on
+from the list above. Companies have 100 shares in 8 to 10.
+
+8. **A dissolved member takes its branch out of `group` and `interests`, with no warning.** P owns A, and
+   A holds 60 of B. A is dissolved on 2023-06-30, as in a merger, but its stake in B isn't ended. On
+   2024-01-01, `group` says only "P controls 0 companies", `interests` prints only its heading, and both
+   exit with 0. `check` does report the stale stake. An earlier ticket wanted `group` to say when its list
+   may be short. Should a stale stake bring a warning too?
+9. **A lapsed class goes unnoticed if its holders aren't recorded.** P holds 60 of A. A also has 900
+   shares without votes, which nobody is recorded as holding, and whose row in classes.csv ends on
+   2022-12-31 with no next one. P's interest goes from 6% to 60% with no note, and `check` finds nothing.
+   If those shares have votes, `group` lists A with no warning. It looks just like a redemption.
+   Should a class that has ended need a row of 0 issued shares?
+10. **`explain` can say "not controlled" with no hint of why.** P holds 60 of A, A holds 60 of B, and A's
+    issued total has lapsed. If A has no declared status, `explain` on B gives "0 of 100 votes", and
+    names neither A nor its holding. Should it list an outside holder that the group has shares in?
+11. **Transfers on one day can make a report of gigabytes.** P holds 2,000,000 of A's 3,000,000 shares,
+    and 10,000 outsiders hold 100 each. 4,000 of them sell to newcomers, each on a different day, and the
+    seller's row ends on the day that the buyer's begins. README.md warns against that, but an export may
+    do it throughout. Each of the 4,000 findings lists all 10,000 holders, so `check` took 7 GB of memory
+    and 17 seconds, and printed 3.1 GB, from 14,001 holdings. Should a finding point to the rows that
+    begin or end with it?
+12. **`check` is slow if stakes have a row for every day.** P holds 600,000 + d of the 1,000,000 shares in
+    each of 100 subsidiaries, with one row for each day d of 9,000. Those 900,000 sound rows took 77
+    seconds, and half as many days took 19. A short script checked the same totals in 3. It isn't counted
+    as a bug, since an office is unlikely to keep 25 years of daily rows, and one year by `--from` and
+    `--to` took 4 seconds. Could the register come from a custodian's daily statements?
