@@ -1237,3 +1237,73 @@ test "a row of any class is enough for a warning and a line, unless it's the com
       """)
   })
 }
+
+const every_command: List<Text> = [
+  "check r --parent P",
+  "group r --parent P --on 2024-01-01",
+  "explain r A --parent P --on 2024-01-01",
+  "interests r --parent P --on 2024-01-01",
+]
+
+test "a misspelled heading for the voter is refused in every command" with scenarios {
+  with_example(() => {
+    write_agreements("P,Parent,\nA,Alpha,\nX,Bank,", "A,ord,1,100,2020-01-01,", holdings: "")
+    write_file(
+      "r/holdings.csv",
+      """
+        holder,company,class,shares,from,to,Voted By
+        P,A,ord,60,2020-01-01,,X
+        """,
+    )
+    expect run_command(each(every_command))
+      == refuses(`holdings.csv: the heading "Voted By" must be spelled "voted_by"`)
+  })
+}
+
+test "a misspelled heading for equity is refused in every command" with scenarios {
+  with_example(() => {
+    write_register(
+      companies: "P,Parent,\nA,Alpha,\nX,Bank,",
+      classes: """
+        company,class,votes_per_share,issued,from,to,Equity per-share
+        A,ord,1,100,2020-01-01,,1
+        A,deferred,0,900,2020-01-01,,0
+        """,
+      holdings: "P,A,ord,60,2020-01-01,",
+    )
+    expect run_command(each(every_command))
+      == refuses(`classes.csv: the heading "Equity per-share" must be spelled "equity_per_share"`)
+  })
+}
+
+test "a heading with more words, or in another file, is still a spare column" with scenarios {
+  with_example(() => {
+    write_agreements("P,Parent,\nA,Alpha,\nX,Bank,", "A,ord,1,100,2020-01-01,", holdings: "")
+    write_file(
+      "r/holdings.csv",
+      """
+        holder,company,class,shares,from,to,VOTED_BY,voted by note
+        P,A,ord,40,2020-01-01,,,
+        X,A,ord,10,2020-01-01,,P,deed of 2020
+        A,A,ord,20,2020-01-01,,P,
+        """,
+    )
+    write_file(
+      "r/statuses.csv",
+      """
+        company,status,from,to,Voted By
+        A,subsidiary,2020-01-01,,the board
+        """,
+    )
+    expect run_command("group r --parent P --on 2024-01-01") == prints("""
+      On 2024-01-01, Parent (P) controls 1 company.
+
+      Alpha (A): subsidiary (more than 50%)
+        The group holds 50 of 80 votes (62.5%)
+          classes.csv row 2: 100 ord shares issued, 1 vote each
+          holdings.csv row 4: A holds 20 ord shares in itself, left out of the total
+          holdings.csv row 2: P holds 40 ord shares, 40 votes
+          holdings.csv row 3: X holds 10 ord shares, voted by P, 10 votes
+      """)
+  })
+}
