@@ -182,3 +182,36 @@ test "ditto marks are named even if they leave a row the wrong width, and so are
     "statuses.csv line 7: a quote isn't closed",
   ]
 }
+
+// Returns a column's letters in any case, with any spaces, hyphens and underscores among them.
+fn respelled(edit rng: random.Rng, column: Str) -> Text {
+  gaps: List<Text> = ["", "_", "-", " ", "\t", "\n", "\u{a0}", "\u{3000}", "\u{2011}", " - ", "__"]
+  var heading = ""
+  for letter in column.chars {
+    if letter != '_' {
+      heading.add(if rng.below(4) == 0 { "{letter}".upper_ascii() } else { "{letter}" })
+    }
+
+    if letter == '_' or rng.below(12) == 0 { heading.add(gaps[rng.below(gaps.size)]) }
+  }
+
+  "{["", "", "", " ", "_", "-"][rng.below(6)]}{heading}"
+}
+
+test "however a heading's words are joined, its column is read or the complaint names it" (
+  seed: u64,
+) {
+  sheet = each(Sheet.all)
+  var rng = random.new(seed)
+  columns: List<Text> = "{sheet.columns} {sheet.optional_columns}".words().map(name => "{name}")
+  for column in columns {
+    var headings = columns.filter(other => other != column) + ["\"{respelled(edit rng, column)}\""]
+    rng.shuffle(edit headings)
+    var is_read = false
+    text = "{headings.join(",")}\n{headings.map(_ => "x").join(",")}"
+    complaints = sheet.each_row(text, row => { is_read = row.is_filled(column) })
+    expect is_read or complaints.any(complaint => {
+      complaint.starts_with("{sheet.file_name()}: ") and complaint.ends_with("\"{column}\"")
+    })
+  }
+}
