@@ -61,6 +61,8 @@
 - Percentages are only for reading. They're rounded down to two places, and then say "just over".
 - Row numbers are a spreadsheet's, so they count the heading. Blank rows are skipped, even above it.
   Any other row must have as many cells as the heading. A column that's read may only appear once.
+- In the rule on misspelled headings, Unicode's soft, plain and non-breaking hyphens are hyphens too,
+  but its dashes aren't. Spaces around the right heading don't make it misspelled.
 - In the rule on ditto marks, a line break is LF or CR, and any other whitespace is a space. A row
   whose cells have only those is blank, so two lines with just a `"` on each are skipped.
 - Codes, classes and statuses must match exactly, in case too. Spaces around a cell are dropped,

@@ -109,6 +109,12 @@ Status goes by votes alone, even "wholly owned", and equity stays with the holde
 company holds in itself have no votes to sign over. For an agreement that begins or ends while the
 shares are held, split the holding into two rows.
 
+A register is refused if a heading in holdings.csv is `voted_by` but for its white space, hyphens and
+underscores, as `Voted By` is. That holds even if the column is empty, or the right heading is there
+too, and likewise for `equity_per_share` in classes.csv. Case doesn't matter in a heading. The rule
+has a limit: other misspellings, such as `voter` or `equity_per_shares`, are still spare columns, and
+are ignored without a word.
+
 Dates are like 2026-03-31. `from` and `to` are both included, and a blank `to` means that the row
 still stands. `dissolved` is the last day on which the company existed. Numbers are plain digits.
 
@@ -182,7 +188,8 @@ Checked on every run of `interests`:
   proved that an answer which passes is the right one. That it always passes is only tested.
 
 Only tested:
-- Reading the files, and refusing bad ones, including those with ditto marks. Two parts are proved:
+- Reading the files, and refusing bad ones, including those with ditto marks or a misspelled heading.
+  Two parts are proved:
   - A row runs between the dates in its cells, and has no end if `to` is blank.
   - An agreement is with the company in `voted_by`, never the one whose shares they are, and lapses
     once the holder or the voter is dissolved.

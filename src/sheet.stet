@@ -28,6 +28,7 @@ pub fn Sheet.each_row(self, text: Str, handle: fn(Row) fails BadRow) -> List<Tex
     var reader = csv.reader(text, ',')
     names: List<Text> = if next_filled_row(edit reader) {
       if reader.row.any(may_follow_ditto) { return [@ditto_complaint(reader.row_number)] }
+      complaints = reader.row.filter_map(heading => @misspelling(unicode.trim(heading)))
       reader.row.map(name => unicode.trim(name).lower_ascii())
     } else {
       []
@@ -65,6 +66,25 @@ pub fn Sheet.each_row(self, text: Str, handle: fn(Row) fails BadRow) -> List<Tex
   }
 
   complaints
+}
+
+// Complains of a heading that's nearly an optional column's, which would otherwise pass for a spare
+// one.
+fn Sheet.misspelling(self, heading: Str) -> Text? {
+  column =
+    try @optional_columns.words().first_where(name => run_together(name) == run_together(heading))
+  if heading.lower_ascii() == column { return none }
+  "{@file_name()}: the heading \"{heading}\" must be spelled \"{column}\""
+}
+
+fn run_together(heading: Str) -> Text {
+  var letters = ""
+  for c in heading.chars {
+    is_hyphen = c is '-' | '\u{ad}' | '\u{2010}' | '\u{2011}'
+    if not (c.is_space() or is_hyphen or c == '_') { letters.push_char(c.lower_ascii()) }
+  }
+
+  letters
 }
 
 // Reads the next row that isn't blank, or returns false if there's none.

@@ -215,3 +215,19 @@ test "however a heading's words are joined, its column is read or the complaint 
     })
   }
 }
+
+fn holdings_complaints(headings: Str) -> List<Text> {
+  Sheet.holdings.each_row("holder,company,class,shares,from,to,{headings}", _ => {})
+}
+
+test "a misspelled heading is refused even if it has no cells, or the right one is there too" {
+  heading =
+    each("votedby", "Voted-By", "voted__by", "_voted_by", "voted\u{2010}by", "voted\u{ad}by")
+  expect holdings_complaints(each("{heading}", "voted_by, {heading} ", "{heading},voted_by"))
+    == ["holdings.csv: the heading \"{heading}\" must be spelled \"voted_by\""]
+}
+
+test "any other misspelling is a spare column" {
+  heading = each("voter", "voted.by", "voted\u{2013}by", "voted by 2", "equity per share", "-", "")
+  expect holdings_complaints(heading) == []
+}
