@@ -1307,3 +1307,91 @@ test "a heading with more words, or in another file, is still a spare column" wi
       """)
   })
 }
+
+test "group ends with a warning of each holding that a dissolved company still has" with scenarios {
+  with_example(() => {
+    write_register(
+      companies: """
+        P,Parent,
+        A,Alpha,2023-06-30
+        B,Beta,
+        C,Gamma,
+        D,Delta,
+        E,Old Fleet,2022-12-31
+        X,Bank,2024-01-01
+        """,
+      classes: """
+        company,class,votes_per_share,issued,from,to
+        P,ord,1,100,2020-01-01,
+        A,ord,1,100,2020-01-01,
+        B,ord,1,100,2020-01-01,
+        C,ord,1,100,2020-01-01,
+        C,pref,0,50,2020-01-01,
+        D,ord,1,100,2020-01-01,2022-12-31
+        E,ord,1,100,2020-01-01,
+        """,
+      holdings: """
+        P,A,ord,100,2020-01-01,2023-06-30
+        A,C,pref,50,2020-01-01,
+        A,B,ord,60,2020-01-01,
+        P,C,ord,60,2020-01-01,
+        X,C,ord,40,2020-01-01,
+        P,D,ord,60,2020-01-01,
+        A,P,ord,5,2020-01-01,
+        A,E,ord,100,2020-01-01,
+        E,B,ord,0,2020-01-01,
+        E,B,ord,10,2020-01-01,2023-12-31
+        """,
+    )
+    expect run_command("group r --parent P --on 2024-01-01") == prints("""
+      On 2024-01-01, Parent (P) controls 1 company.
+
+      Gamma (C): subsidiary (more than 50%)
+        The group holds 60 of 100 votes (60%)
+          classes.csv row 5: 100 ord shares issued, 1 vote each
+          holdings.csv row 5: P holds 60 ord shares, 60 votes
+
+      Warning: Delta (D) is left out, but classes.csv gives no issued total for its ord shares.
+      Warning: holdings.csv row 3: Alpha (A) was dissolved on 2023-06-30, but still holds shares in Gamma (C).
+      Warning: holdings.csv row 4: Alpha (A) was dissolved on 2023-06-30, but still holds shares in Beta (B).
+      """)
+  })
+}
+
+test "interests warns of them on standard error, and exits with 1" with scenarios {
+  with_example(() => {
+    write_register(
+      companies: """
+        P,Parent,
+        A,Alpha,2023-06-30
+        B,Beta,
+        C,Gamma,
+        """,
+      classes: """
+        company,class,votes_per_share,issued,from,to
+        A,ord,1,100,2020-01-01,
+        B,ord,1,100,2020-01-01,
+        C,ord,1,100,2020-01-01,
+        """,
+      holdings: """
+        P,A,ord,100,2020-01-01,2023-06-30
+        A,B,ord,60,2020-01-01,
+        P,C,ord,60,2020-01-01,
+        A,C,ord,40,2020-01-01,
+        """,
+    )
+    expect run_command("interests r --parent P --on 2024-01-01") == CommandResult {
+      exit_code: 1,
+      stdout: """
+        company,name,status,controlled,votes,direct,interest,minority,rows,note
+        C,Gamma,subsidiary,yes,60.0000,60.0000,60.0000,40.0000,4,
+
+        """,
+      stderr: """
+        Warning: holdings.csv row 3: Alpha (A) was dissolved on 2023-06-30, but still holds shares in Beta (B).
+        Warning: holdings.csv row 5: Alpha (A) was dissolved on 2023-06-30, but still holds shares in Gamma (C).
+
+        """,
+    }
+  })
+}
