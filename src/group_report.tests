@@ -41,6 +41,29 @@ test "an issued total that lapses never shortens the list without a warning" {
   expect shortened >= 20
 }
 
+// This has no agreements, since one that lapses may rightly hand its votes back to an outsider.
+test "a dissolved member never takes another off the list without a warning" {
+  var shortened = 0
+  for seed in 0..seeds {
+    world = World.random_tangle(u64(seed), last_day)
+    register = load(world.files())
+    members = Survey(register, 0, last_day).members()
+    for gone in members {
+      var merged = copy world
+      merged.dissolved[gone] = last_day - 1
+      merged_register = load(merged.files())
+      survey = Survey(merged_register, 0, last_day)
+      if members.all(id => id == gone or survey.group.has(id)) { continue }
+      shortened += 1
+      expect list_group(survey).lines().any(line => {
+        line.starts_with("Warning: ") and line.contains(" C{gone} was dissolved ")
+      })
+    }
+  }
+
+  expect shortened >= 20
+}
+
 test "explain gives the model's verdict and its whole chain, row for row" {
   has_agreements = each(false, true)
   for seed in 0..seeds {

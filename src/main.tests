@@ -1,5 +1,8 @@
 // These tests run the real main on a simulated machine.
 import server/scenarios { CommandResult, run_command, start_command, write_file }
+import ./model { World, date, last_day }
+import ./model_interest
+import ./model_report
 import ./samples
 
 // Runs a test's commands with the example register in the folder r.
@@ -1393,5 +1396,35 @@ test "interests warns of them on standard error, and exits with 1" with scenario
 
         """,
     }
+  })
+}
+
+// The same registers are tried on every run, so that a quick one can't miss the rarer cases.
+test "interests has the model's lines, warnings and exit code" with scenarios {
+  with_example(() => {
+    var warned_without_notes = 0
+    for seed in 0..100 {
+      day = seed % last_day
+      world = World.random_tangle(u64(seed), day, has_agreements: seed % 2 == 0)
+      if world.is_gone(0, day) { continue }
+      files = world.files()
+      write_file("r/companies.csv", files.companies)
+      write_file("r/thresholds.csv", files.thresholds)
+      write_file("r/classes.csv", files.classes)
+      write_file("r/holdings.csv", files.holdings)
+      write_file("r/statuses.csv", files.statuses)
+
+      lines = model_interest.lines(world, day)
+      warnings = model_report.warnings_of_dissolved_holders(world, day)
+      has_notes = lines.any(line => not line.ends_with(","))
+      if not has_notes and not warnings.is_empty() { warned_without_notes += 1 }
+
+      ran = run_command("interests r --parent C0 --on {date(day)}")
+      expect ran.stdout.lines()[1..].join("\n") == lines.join("\n")
+      expect ran.stderr == warnings.map(line => "{line}\n").join("")
+      expect ran.exit_code == if has_notes or not warnings.is_empty() { 1 } else { 0 }
+    }
+
+    expect warned_without_notes >= 10
   })
 }

@@ -206,6 +206,21 @@ fn warnings_of_left_out(world: World, day: Int) -> List<Text> {
   lines
 }
 
+// Returns the warnings that `group` and `interests` share.
+pub fn warnings_of_dissolved_holders(world: World, day: Int) -> List<Text> {
+  var lines = List<Text>()
+  for at, row in world.holdings {
+    if row.shares == 0 or not row.days.has(day) or not world.is_gone(row.holder, day) { continue }
+    if row.company == 0 or world.is_gone(row.company, day) { continue }
+    lines.push(
+      "Warning: holdings.csv row {at + first_row}: C{row.holder} was dissolved on "
+        + "{date(world.dissolved[row.holder])}, but still holds shares in C{row.company}."
+    )
+  }
+
+  lines
+}
+
 // Returns the paragraphs of each section of `group`, with those nearest to the parent first.
 pub fn group(world: World, day: Int) -> List<List<Text>> {
   var members = List<List<Text>>()
@@ -220,7 +235,7 @@ pub fn group(world: World, day: Int) -> List<List<Text>> {
   var opening: List<Text> = ["On 1970-01-{(day + 1).zero_pad(2)}, C0 controls {controlled}."]
   if world.is_gone(0, day) { opening.push("{dissolution(world, 0)}.") }
   members.insert(0, opening)
-  warnings = warnings_of_left_out(world, day)
+  warnings = warnings_of_left_out(world, day) + warnings_of_dissolved_holders(world, day)
   if warnings.is_empty() { members } else { members + [warnings] }
 }
 
