@@ -20,7 +20,9 @@
 7. Ditto marks never make a row vanish from a register that is then checked.
 8. `group` warns of each company that exists, is outside the group, and has shares of any class held
    or voted by the parent or a member, once for each of its overallocated classes, unless that day's
-   row gives the class no votes. It warns of no others, and a warning never changes who is controlled.
+   row gives the class no votes. Both it and `interests` warn once of each holding, of any class, that
+   stands that day, whose holder no longer exists, and whose company exists and isn't the parent.
+   They warn of nothing else, and no warning changes a figure or who is controlled.
 9. Every interest shown is the exact one rounded down, and lies between 0 and 100%. A circle never
    creates an interest that the parent's own equity doesn't lead to.
 10. No interest is shown that rests on an overallocated class, in the company itself or in a member
@@ -28,7 +30,8 @@
 11. Equity never changes who is controlled, or any company's status.
 12. No row's votes count for two companies at once.
 13. An agreement never moves equity, and never adds or removes an overallocation or a stale stake.
-14. A register without agreements gets the same answers as it did before there were any.
+14. A register without agreements gets the same answers as it did before there were any, apart from
+    the refusal of misspelled headings and the warnings of dissolved holders.
 
 ## Other rules
 - `to` and `dissolved` include their day. If the seller's row ends on the day that the buyer's
@@ -43,7 +46,7 @@
 - After its dissolution a company has no status, is outside the group, and casts no votes. Shares
   that are still in its name stay in their company's total, and count toward overallocation.
 - Once the parent is dissolved, nothing is controlled. Shares that are still in its name count as
-  held by it for `group`'s warnings.
+  held by it for `group`'s warnings, and are warned of like any other dissolved holder's.
 - A company with no votes outstanding has no status and isn't controlled.
 - Shares that are held while their class has no issued total are overallocated, and carry no votes.
 - Issued shares that nobody is recorded as holding aren't a finding, and stay in the total.

@@ -38,15 +38,21 @@ are controlled on one day, and `explain` shows why one of them is, or isn't. The
 
     Warning: Alpha (A) is left out, but classes.csv gives no issued total for its ord shares.
     Warning: Gamma (G) is left out, but its ord shares are overallocated.
+    Warning: holdings.csv row 3: Omega (O) was dissolved on 2023-06-30, but still holds shares in Beta (B).
 
-They're for each company that exists that day and is outside the group, though the parent or a
-member holds or votes shares of any class in it. It gets a line for each class that's overallocated,
-whoever holds it, unless that day's row gives the class no votes. The lines follow the order of
-companies.csv, and then of classes.csv. Whatever such a company controls may be missing too, with no
-line of its own. A warning changes neither the list nor the exit code.
+The first two kinds are for each company that exists that day and is outside the group, though the
+parent or a member holds or votes shares of any class in it. It gets a line for each class that's
+overallocated, whoever holds it, unless that day's row gives the class no votes. The lines follow the
+order of companies.csv, and then of classes.csv. Whatever such a company controls may be missing too,
+with no line of its own.
 
-The exit code is 0 if all is well, 1 if `check` has findings or `interests` has a note, 2 if the
-command or the register is refused, and 3 if the report couldn't be written.
+The last kind follows those, in row order. It's for each of that day's holdings, of any class, whose
+holder no longer exists, and whose company exists and isn't the parent. It doesn't matter who was or
+is a member. `interests` prints these too, on standard error. No warning changes a list or a figure,
+or the exit code of `group`.
+
+The exit code is 0 if all is well, 1 if `check` has findings or `interests` has a note or a warning,
+2 if the command or the register is refused, and 3 if the report couldn't be written.
 
 ## Interests
 
@@ -163,6 +169,8 @@ Proved about `group` and `explain`:
 - `group` lists each controlled company once, after those that its control rests on.
 - It warns of exactly the companies and classes described above, once each and in that order. None of
   those companies is controlled.
+- It warns of exactly the dissolved holders' rows described above, once each and in row order.
+  `interests` finds its warnings in the same way. That both print them all is only tested.
 - A count of votes lists only that day's holdings, none of them twice, and the ones that it counts add
   up to its figure.
 - The holdings that control is said to rest on are enough by themselves, and their voters joined the
@@ -196,12 +204,14 @@ Only tested:
 - The short definitions that the proofs share with the code: whether a row stands or a company exists
   on a day, who votes a row, which issued total and declaration apply, and whether a class is
   overallocated.
-- That a register without agreements gets the same answers as it did before there were any.
+- That a register without agreements gets the same answers as it did before there were any, apart
+  from the refusal of misspelled headings and the warnings of dissolved holders.
 - A count's lines on issued totals, own shares, outside voters and overallocation.
 - The totals and rows under an overallocation, and that an overallocation or a stale stake is one
   finding for each unbroken run of days.
-- Which of its two forms a warning from `group` takes, and that an issued total which lapses never
-  shortens the list without a warning.
+- Which of its two forms a warning of a company that's left out takes, and that an issued total which
+  lapses never shortens the list without a warning.
+- That, without agreements, a member's dissolution never takes another off the list without a warning.
 - The `votes` percentage, `minority` and `rows` of `interests`, and refusing a dissolved parent.
 - Running the right command, all of the wording, printing it, and exiting with the verdict.
 

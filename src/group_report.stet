@@ -5,6 +5,7 @@ import ./page { Page, dissolution, share_of_votes }
 import ./period { day_text }
 import ./register { CompanyId }
 import ./sheet { Sheet }
+import ./stranded
 import ./survey { Survey }
 
 pub fn list_group(survey: Survey) -> Text {
@@ -20,8 +21,10 @@ pub fn list_group(survey: Survey) -> Text {
   }
 
   omissions = omission.find(survey)
-  if not omissions.is_empty() { page.line(0, "") }
+  left_behind = stranded.find(survey.register, survey.parent, survey.day)
+  if not (omissions.is_empty() and left_behind.is_empty()) { page.line(0, "") }
   for left_out in omissions { add_warning(edit page, survey, left_out) }
+  for shares in left_behind { page.warn_of(shares) }
   page.text
 }
 

@@ -45,7 +45,7 @@ const exit_findings: u8 = 1
 const exit_refused: u8 = 2
 const exit_output_lost: u8 = 3
 
-type Outcome { report: Text, exit_code: u8 = 0 }
+type Outcome { report: Text, warnings: Text = "", exit_code: u8 = 0 }
 
 fn read_sheet(folder: Path, sheet: Sheet) -> Text {
   io.read_text("{folder}/{sheet.file_name()}") catch e {
@@ -112,7 +112,8 @@ fn list_interests(register: Register, options: OneDay) -> Outcome {
   parent = register.companies[survey.parent]
   if not parent.exists_on(survey.day) { fail Refused { complaints: [dissolution(parent)] } }
   report = interest_report.write(survey)
-  Outcome { report: report.text, exit_code: if report.has_notes { exit_findings } else { 0 } }
+  exit_code: u8 = if report.has_notes or not report.warnings.is_empty() { exit_findings } else { 0 }
+  Outcome { report: report.text, warnings: report.warnings, exit_code }
 }
 
 fn run(command: Command) -> Outcome {
@@ -141,6 +142,8 @@ fn main() -> u8 {
     return exit_refused
   }
 
+  // These come first, since a reader that stops early ends the program.
+  for warning in outcome.warnings.lines() { io.print_error(warning) }
   io.with_stdout(add => add(outcome.report)) catch e {
     return io.report(exit_output_lost, "ownership: the report is incomplete: {e}")
   }

@@ -23,6 +23,10 @@ fn prints(lines: Str) -> CommandResult { CommandResult { stdout: "{lines}\n" } }
 
 fn finds(lines: Str) -> CommandResult { CommandResult { exit_code: 1, stdout: "{lines}\n" } }
 
+fn warns(lines: Str, warnings: Str) -> CommandResult {
+  CommandResult { ..finds(lines), stderr: "{warnings}\n" }
+}
+
 fn refuses(message: Str) -> CommandResult {
   CommandResult { exit_code: 2, stderr: "ownership: {message}\n" }
 }
@@ -155,10 +159,14 @@ test "group lists each controlled company after those that control it" with scen
           classes.csv row 6: 100 founder shares issued, 10 votes each
           holdings.csv row 10: MS holds 70 founder shares, 700 votes
           holdings.csv row 11: OF holds 10 founder shares, not counted: OF was dissolved on 2023-06-30 (companies.csv row 8)
+
+      Warning: holdings.csv row 11: Old Fleet (OF) was dissolved on 2023-06-30, but still holds shares in Harbour Foods (HF).
       """)
     expect run_command("group r --parent OF --on 2023-07-01") == prints("""
       On 2023-07-01, Old Fleet (OF) controls 0 companies.
       OF was dissolved on 2023-06-30 (companies.csv row 8).
+
+      Warning: holdings.csv row 11: Old Fleet (OF) was dissolved on 2023-06-30, but still holds shares in Harbour Foods (HF).
       """)
   })
 }
@@ -330,8 +338,11 @@ test "control that rests on overallocated shares carries a warning" with scenari
 test "a name can't forge a line of the report" with scenarios {
   with_example(() => {
     write_file("r/companies.csv", samples.example().companies + "X,\"A\nB\u{1b}[2J\",")
-    expect run_command("group r --parent X --on 2023-07-01")
-      == prints("On 2023-07-01, A\u{fffd}B\u{fffd}[2J (X) controls 0 companies.")
+    expect run_command("group r --parent X --on 2023-07-01") == prints("""
+      On 2023-07-01, A\u{fffd}B\u{fffd}[2J (X) controls 0 companies.
+
+      Warning: holdings.csv row 11: Old Fleet (OF) was dissolved on 2023-06-30, but still holds shares in Harbour Foods (HF).
+      """)
   })
 }
 
@@ -567,6 +578,7 @@ test "shares without votes, or in a dissolved parent's name, are enough for a wa
       P was dissolved on 2023-12-31 (companies.csv row 2).
 
       Warning: A is left out, but its ord shares are overallocated.
+      Warning: holdings.csv row 2: P was dissolved on 2023-12-31, but still holds shares in A.
       """)
   })
 }
@@ -717,11 +729,17 @@ test "interests weighs each class as that day's row does" with scenarios {
         P,O,ord,10,2020-01-01,
         """,
     )
-    expect run_command(year_end_interests) == prints("""
-      company,name,status,controlled,votes,direct,interest,minority,rows,note
-      A,Alpha,subsidiary,yes,57.8947,15.7894,15.7894,84.2106,2 3 6,
-      B,Beta,none,no,,0.0000,7.8947,,7,
-      """)
+    expect run_command(year_end_interests)
+      == warns(
+        lines: """
+          company,name,status,controlled,votes,direct,interest,minority,rows,note
+          A,Alpha,subsidiary,yes,57.8947,15.7894,15.7894,84.2106,2 3 6,
+          B,Beta,none,no,,0.0000,7.8947,,7,
+          """,
+        warnings: """
+          Warning: holdings.csv row 5: Old Fleet (O) was dissolved on 2023-06-30, but still holds shares in Alpha (A).
+          """,
+      )
   })
 }
 
@@ -1383,19 +1401,32 @@ test "interests warns of them on standard error, and exits with 1" with scenario
         A,C,ord,40,2020-01-01,
         """,
     )
-    expect run_command("interests r --parent P --on 2024-01-01") == CommandResult {
-      exit_code: 1,
-      stdout: """
-        company,name,status,controlled,votes,direct,interest,minority,rows,note
-        C,Gamma,subsidiary,yes,60.0000,60.0000,60.0000,40.0000,4,
+    expect run_command("interests r --parent P --on 2024-01-01")
+      == warns(
+        lines: """
+          company,name,status,controlled,votes,direct,interest,minority,rows,note
+          C,Gamma,subsidiary,yes,60.0000,60.0000,60.0000,40.0000,4,
+          """,
+        warnings: """
+          Warning: holdings.csv row 3: Alpha (A) was dissolved on 2023-06-30, but still holds shares in Beta (B).
+          Warning: holdings.csv row 5: Alpha (A) was dissolved on 2023-06-30, but still holds shares in Gamma (C).
+          """,
+      )
+  })
+}
 
-        """,
-      stderr: """
-        Warning: holdings.csv row 3: Alpha (A) was dissolved on 2023-06-30, but still holds shares in Beta (B).
-        Warning: holdings.csv row 5: Alpha (A) was dissolved on 2023-06-30, but still holds shares in Gamma (C).
-
-        """,
-    }
+test "a name can't forge a warning on standard error" with scenarios {
+  with_example(() => {
+    write_register(
+      companies: "P,,\nA,\"A\nB\u{1b}[2J\",2023-06-30\nB,,",
+      classes: "company,class,votes_per_share,issued,from,to\nB,ord,1,100,2020-01-01,",
+      holdings: "A,B,ord,60,2020-01-01,",
+    )
+    expect run_command(year_end_interests) == warns(
+      lines: "company,name,status,controlled,votes,direct,interest,minority,rows,note",
+      warnings: "Warning: holdings.csv row 2: A\u{fffd}B\u{fffd}[2J (A) was dissolved on 2023-06-30, "
+        + "but still holds shares in B.",
+    )
   })
 }
 

@@ -29,8 +29,11 @@ expect_text out 'Marlowe Trading (MT) controls 3 companies'
 expect_exit 0 "$PROGRAM" explain example/ AL --parent MT --on 2024-01-01
 expect_text out 'Alder Logistics (AL) is not controlled'
 
-expect_exit 0 "$PROGRAM" interests example --parent MT --on 2024-01-01
+expect_exit 1 "$PROGRAM" interests example --parent MT --on 2024-01-01
 expect_text out 'KM,Kestrel Metals,subsidiary,yes,52.0000,30.0000,52.0000,48.0000,3 5,'
+expect_text err 'Warning: holdings.csv row 11: Old Fleet (OF) was dissolved on 2023-06-30, but still'
+
+expect_exit 0 "$PROGRAM" interests example --parent MT --on 2023-06-30
 
 expect_exit 2 "$PROGRAM" group missing --parent MT --on 2024-01-01
 expect_text err 'no such file or folder'
