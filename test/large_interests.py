@@ -1,5 +1,5 @@
 #!/usr/bin/env python3
-"""Runs $PROGRAM's `interests` on 1,000 companies, with the largest numbers that a register allows."""
+"""Runs $PROGRAM's `interests` on large groups, and checks its figures and its time."""
 import csv
 import os
 import random
@@ -55,7 +55,7 @@ def earlier(i):
 def by_repeating_the_sums(register):
     """Starts from nothing, and applies the ticket's sum to 60 places until nothing changes."""
     one = 10**60
-    interests = [one] + [0] * COUNT
+    interests = [one] + [0] * (len(register) - 1)
     while True:
         before = list(interests)
         for i, (issued, _, stakes) in list(enumerate(register))[1:]:
@@ -73,7 +73,8 @@ def check(name, register, expected=None):
     write_register(name, register)
     started = processor_time()
     command = [os.environ["PROGRAM"], "interests", name, "--parent", "C0", "--on", "2024-12-31"]
-    report = subprocess.run(command, stdout=subprocess.PIPE, text=True, check=True).stdout
+    done = subprocess.run(command, stdout=subprocess.PIPE, text=True, check=True, timeout=6 * SECONDS)
+    report = done.stdout
     seconds = processor_time() - started
     print(f"{name}: {seconds:.1f} s")
     printed = [int(row["interest"].replace(".", "")) for row in csv.DictReader(report.splitlines())]
@@ -83,6 +84,7 @@ def check(name, register, expected=None):
         sys.exit(f"{name} may only take {SECONDS} s")
 
 
+# 1,000 companies, with the largest numbers that a register allows.
 rng = random.Random(1)
 check("circle-on-top", chain(lambda i: circle_of(i) if i <= CIRCLE else earlier(i)))
 check("circle-below", chain(lambda i: circle_of(i) if i > COUNT - CIRCLE else earlier(i)))
@@ -94,3 +96,12 @@ check("no-outsider", closed, [1_000_000] * COUNT)
 issued, weight, stakes = closed[1]
 closed[1] = (issued + 1, weight, stakes)
 check("one-outsider", closed, [999_999] * COUNT)
+
+# One circle of 500, in which five others hold each company.
+woven = [(1, 1, [])]
+for i in range(500):
+    others = [(1 + (i + step) % 500, 100_000) for step in [1, 7, 31, 101, 211]]
+    woven.append((10_000_000 + 7_919 * i, 1, [(0, 9_000_000)] + others))
+interests = by_repeating_the_sums(woven)
+assert (interests[0], interests[499]) == (944_803, 677_227)
+check("woven", woven, interests)
