@@ -52,6 +52,33 @@ def earlier(i):
     return [rng.randrange(i) for _ in range(20)]
 
 
+def pattern(holders, parents_part):
+    """500 companies of up to 100 million shares. The one before and `holders(i)` have up to 3 million
+    each, and the parent has `parents_part()` in 1,000 of the rest."""
+    register = [(1, 1, [])]
+    for i in range(1, 501):
+        members = sorted({i - 1, *holders(i)} & set(range(1, 501)) - {i})
+        stakes = [(holder, rng.randrange(1, 3_000_000)) for holder in members]
+        rest = rng.randrange(60_000, 70_000)
+        issued = sum(shares for _, shares in stakes) + 1000 * rest
+        register.append((issued, 10**9 - rng.randrange(10**6), stakes + [(0, parents_part() * rest)]))
+    return register
+
+
+def in_circles(size, count):
+    return lambda i: [(i - 1) // size * size + rng.randint(1, size) for _ in range(count)]
+
+
+PATTERNS = {
+    "ring": lambda i: [500] if i == 1 else [],
+    "neighbors": lambda i: range(i - 5, i + 6),
+    "grid": lambda i: [i + 1, i - 22, i + 22],
+    "hubs": lambda i: range(1, 10) if i > 9 else rng.sample(range(10, 501), 9),
+    "tree": lambda i: [i // 3, rng.randint(1, 500), rng.randint(1, 500)],
+    **{f"circles-of-{size}": in_circles(size, 9) for size in [25, 50, 100, 250, 500]},
+}
+
+
 def by_repeating_the_sums(register):
     """Starts from nothing, and applies the ticket's sum to 60 places until nothing changes."""
     one = 10**60
@@ -105,3 +132,15 @@ for i in range(500):
 interests = by_repeating_the_sums(woven)
 assert (interests[0], interests[499]) == (944_803, 677_227)
 check("woven", woven, interests)
+
+for name, holders in PATTERNS.items():
+    check(name, pattern(holders, lambda: rng.randint(750, 1000)))
+
+# If the parent has three shares for each outsider's, every interest is exactly 75%. With one more
+# share outside at the top, each falls short of that, by far too little to print.
+for name in ["ring", "tree", "circles-of-100", "circles-of-500"]:
+    even = pattern(PATTERNS[name], lambda: 750)
+    check(f"{name}-on-a-place", even, [750_000] * 500)
+    issued, weight, stakes = even[1]
+    even[1] = (issued + 1, weight, stakes)
+    check(f"{name}-just-under", even, [749_999] * 500)
