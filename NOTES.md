@@ -81,6 +81,8 @@
 - The notes in `interests` follow equity alone, even where an overallocated class decides who is a
   member.
 - The parent's figures are never blank, so its own overallocated classes put a note on nobody.
+- `interests` answers within ten seconds for 500 companies of up to 100 million shares, each held by
+  up to ten members, in any pattern.
 - In `interests`, `votes` can be above 100 if a class is overallocated.
 - `interests` prints codes, names and statuses as the register has them, even one that has control
   characters, or that a spreadsheet would take for a formula. A lone CR is a line break, and is quoted.

@@ -230,7 +230,7 @@ findings below a company that was bought in 1,000 lots take 6 GB. `--from` and `
 Outside shareholders add to the time too: 2,000 of them take about a second, and 20,000 about 25.
 
 `interests` takes about 0.3 seconds on a chain of 1,000 companies with 20,000 holdings, the largest
-numbers and a circle of 40, and about 2 seconds if they're all in such circles. Much larger circles
-are slow: with a few holders for each company, one of 400 takes from 8 to 45 seconds, and one of 500
-can take 6 minutes or more. Memory grows with the square of the group's size, to about 500 MB for
-20,000 companies of 1,000 shares each.
+numbers and a circle of 40, and about 2 seconds if they're all in such circles. 500 companies of up to
+100 million shares, each held by up to ten members, took at most about 2 seconds in each pattern that
+was tried. A circle's time grows with about the cube of its size. Memory grows with the square of the
+group's size, to about 500 MB for 20,000 companies of 1,000 shares each.

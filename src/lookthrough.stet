@@ -2,6 +2,7 @@
 import big { Integer }
 import graph { Graph }
 import ./equity { Equity, Portion }
+import ./lifting
 import ./matrix
 import ./register { CompanyId }
 import ./trail { Trail, circles_stay_off, is_closed }
@@ -105,21 +106,35 @@ fn propose(equities: [Equity], parent: CompanyId, trail: Trail) -> Fractions {
   circles =
     holders_first(equities, parent).filter(circle => circle[0] != parent and trail.has(circle[0]))
 
+  // Starting from a multiple of a circle's determinant keeps its numerators whole. If that would be
+  // slow to find, the circle is solved by lifting, and everything so far is scaled to suit.
+  is_quick = circles.map(circle => matrix.is_quick(factors(equities, circle)))
   var denominator = Integer.from_int(1)
-  for circle in circles {
-    denominator = denominator.mul(matrix.determinant(factors(equities, circle)))
+  for at, circle in circles {
+    if is_quick[at] {
+      denominator = denominator.mul(matrix.determinant(factors(equities, circle)))
+    }
   }
 
   var numerators = List.filled(equities.size, Integer.from_int(0))
   numerators[parent] = denominator
-  for circle in circles {
+  for position, circle in circles {
     // The circle's own numerators are still 0, so these sums have just what comes from outside it.
+    sums = circle.map(id => passed_on(equities[id], numerators))
     var rows = factors(equities, circle)
-    for at, id in circle { rows[at].push(passed_on(equities[id], numerators)) }
-    for at, numerator in matrix.solve(rows) { numerators[circle[at]] = numerator }
+    found = if is_quick[position] {
+      for at, sum in sums { rows[at].push(sum) }
+      matrix.solve(rows)
+    } else {
+      solution = lifting.solve(rows, sums)
+      for edit numerator in numerators { numerator = numerator.mul(solution.denominator) }
+      solution.numerators
+    }
+
+    for at, numerator in found { numerators[circle[at]] = numerator }
   }
 
-  Fractions { numerators, denominator }
+  Fractions { denominator: numerators[parent], numerators }
 }
 
 // Splits the companies into circles that hold one another, each after those that hold its equity.

@@ -60,3 +60,23 @@ test "the check refuses an answer that's wrong, or isn't the smallest" {
 
   expect answer.passes_check(equities, 0, trail) == is_right
 }
+
+test "circles that are too tangled to eliminate pass their interests on like any other" {
+  // Company 1 is two thirds the parent's. It has a sixth of each company in a circle of 51, and the
+  // first of those has a sixth of each in another. In both, the other members have half.
+  var equities: List<Equity> = [Equity {}, held(3, [(0, 2)])]
+  for (above, first) in [(1, 2), (2, 53)] {
+    for id in first..first + 51 {
+      var portions: List<(CompanyId, i128)> = [(above, 50)]
+      for other in first..first + 51 {
+        if other != id { portions.push((other, 3)) }
+      }
+
+      equities.push(held(300, portions))
+    }
+  }
+
+  equities.push(held(7, [(0, 1), (53, 1)]))
+  expect not matrix.is_quick(factors(equities, List.filled_by(51, at => 2 + at)))
+  expect interests(equities) == "2/3 {"2/9 ".repeat(51)}{"2/27 ".repeat(51)}29/189"
+}

@@ -1459,3 +1459,42 @@ test "interests has the model's lines, warnings and exit code" with scenarios {
     expect warned_without_notes >= 10
   })
 }
+
+test "an interest in a circle may fall on a printed place, or just short of one" with scenarios {
+  with_example(() => {
+    write_register(
+      companies: "P,Parent,\nA,,\nB,,\nC,,\nD,,\nE,,\nF,,",
+      classes: """
+        company,class,votes_per_share,issued,from,to
+        A,ord,1,100,2020-01-01,
+        B,ord,1,100,2020-01-01,
+        C,ord,1,1000000000000000,2020-01-01,
+        D,ord,1,1000000000000000,2020-01-01,
+        E,ord,1,3,2020-01-01,
+        F,ord,1,7,2020-01-01,
+        """,
+      holdings: """
+        P,A,ord,60,2020-01-01,
+        B,A,ord,20,2020-01-01,
+        P,B,ord,60,2020-01-01,
+        A,B,ord,20,2020-01-01,
+        P,C,ord,600000000000000,2020-01-01,
+        D,C,ord,200000000000000,2020-01-01,
+        P,D,ord,600000000000000,2020-01-01,
+        C,D,ord,199999999999999,2020-01-01,
+        P,E,ord,2,2020-01-01,
+        F,E,ord,1,2020-01-01,
+        E,F,ord,7,2020-01-01,
+        """,
+    )
+    expect run_command("interests r --parent P --on 2024-01-01") == prints("""
+      company,name,status,controlled,votes,direct,interest,minority,rows,note
+      A,,subsidiary,yes,80.0000,60.0000,75.0000,25.0000,2 3,
+      B,,subsidiary,yes,80.0000,60.0000,75.0000,25.0000,4 5,
+      C,,subsidiary,yes,80.0000,60.0000,74.9999,25.0001,6 7,
+      D,,subsidiary,yes,79.9999,60.0000,74.9999,25.0001,8 9,
+      E,,wholly owned,yes,100.0000,66.6666,100.0000,0.0000,10 11,
+      F,,wholly owned,yes,100.0000,0.0000,100.0000,0.0000,12,
+      """)
+  })
+}

@@ -3,6 +3,30 @@
 // No rows are swapped, so no square at a matrix's top left may have a determinant of 0.
 import big { Integer }
 
+// This is a little more than a circle of 40 needs if they all hold one another.
+const slight_work_per_row = 100_000
+
+// Whether the elimination would take little time, or less than lifting.stet would. It fills in
+// cells that were 0, and each step makes them longer, so changing one costs about the square of the
+// number of steps so far. Lifting costs a few times the square of the size, for each row.
+pub fn is_quick(square: [List<Integer>]) -> Bool {
+  allowed = square.size * max(slight_work_per_row, square.size * square.size)
+  var filled = square.map(row => row.map(cell => not cell.is_zero())), work = 0
+  for step in 0..filled.size {
+    for below in step + 1..filled.size {
+      if not filled[below][step] { continue }
+      for column in step + 1..filled.size {
+        if filled[step][column] { filled[below][column] = true }
+        if filled[below][column] { work += (step + 1) * (step + 1) }
+      }
+
+      if work > allowed { return false }
+    }
+  }
+
+  true
+}
+
 pub fn determinant(take square: List<List<Integer>>) -> Integer { eliminate(edit square) }
 
 // Each row has a factor for each unknown, and then what they add up to. The unknowns have to be

@@ -28,3 +28,20 @@ test "equations that were made from an answer give it back, however sparse they 
 
   expect solve(integers(rows)) == unknowns.map(unknown => Integer.from_int(unknown))
 }
+
+// Each row has a cell this many steps on from the diagonal, for each of `steps`.
+fn circle(size: Size, steps: [Int]) -> List<List<Integer>> {
+  var square = List.filled(size, List.filled(size, 0))
+  for at in 0..size {
+    for step in steps { square[at][(at + step) % size] = 1 }
+  }
+
+  integers(square)
+}
+
+test "a small circle or a plain ring is quick, but not a large tangle" {
+  expect is_quick(circle(40, List.filled_by(40, step => step)))
+  expect is_quick(circle(600, [0, 1]))
+  expect not is_quick(circle(50, List.filled_by(50, step => step)))
+  expect not is_quick(circle(500, [0, 1, 7, 31, 101, 211]))
+}
