@@ -1498,3 +1498,90 @@ test "an interest in a circle may fall on a printed place, or just short of one"
       """)
   })
 }
+
+test "a row whose voter is dissolved is still listed, and says why its votes went back"
+    with scenarios {
+  with_example(() => {
+    write_agreements(
+      companies: """
+        P,Parent,
+        A,Alpha,
+        B,Beta,
+        M,Nominee,2023-06-30
+        X,Bank,2023-06-30
+        Y,Partner,
+        """,
+      classes: """
+        A,ord,1,100,2020-01-01,
+        B,ord,1,100,2020-01-01,
+        M,ord,1,100,2020-01-01,
+        """,
+      holdings: """
+        P,A,ord,60,2020-01-01,,X
+        P,B,ord,45,2020-01-01,,
+        Y,B,ord,10,2020-01-01,,M
+        P,M,ord,100,2020-01-01,2023-06-30,
+        """,
+      statuses: """
+        B,subsidiary,2020-01-01,
+        M,wholly owned,2020-01-01,2023-06-30
+        """,
+    )
+    expect run_command("check r --parent P") == finds("""
+      MISCLASSIFIED: Alpha (A), from 2023-07-01 onward
+        Declared: nothing in statuses.csv
+        Found: subsidiary (more than 50%), controlled
+        The group holds 60 of 100 votes (60%) from 2023-07-01 onward
+          classes.csv row 2: 100 ord shares issued, 1 vote each
+          holdings.csv row 2: P holds 60 ord shares, no longer voted by X (dissolved 2023-06-30), 60 votes
+
+      MISCLASSIFIED: Beta (B), from 2023-07-01 onward
+        Declared: subsidiary (more than 50%), in statuses.csv row 2
+        Found: associate (at least 20%), not controlled
+        The group holds 45 of 100 votes (45%) from 2023-07-01 onward
+          classes.csv row 3: 100 ord shares issued, 1 vote each
+          holdings.csv row 3: P holds 45 ord shares, 45 votes
+          holdings.csv row 4: Y holds 10 ord shares, no longer voted by M (dissolved 2023-06-30), not counted: Y is outside the group
+
+      Checked 6 companies and 4 holdings: 2 findings (2 misclassified, 0 overallocated, 0 stale).
+      """)
+  })
+}
+
+test "so does a row in a chain, but not one of a dissolved holder or of a company's own shares"
+    with scenarios {
+  with_example(() => {
+    write_agreements(
+      companies: """
+        P,Parent,
+        A,Alpha,
+        B,Beta,
+        X,Bank,2023-06-30
+        Y,Partner,2023-09-30
+        """,
+      classes: """
+        A,ord,1,100,2020-01-01,
+        B,ord,1,100,2020-01-01,
+        """,
+      holdings: """
+        P,A,ord,60,2020-01-01,,X
+        A,B,ord,60,2020-01-01,,
+        B,B,ord,20,2020-01-01,,X
+        Y,B,ord,10,2020-01-01,,X
+        """,
+    )
+    expect run_command("explain r B --parent P --on 2024-01-01") == prints("""
+      On 2024-01-01, Beta (B) is controlled by Parent (P).
+
+      Beta (B): subsidiary (more than 50%)
+        The group holds 60 of 80 votes (75%)
+          classes.csv row 3: 100 ord shares issued, 1 vote each
+          holdings.csv row 4: B holds 20 ord shares in itself, left out of the total
+          holdings.csv row 3: A holds 60 ord shares, 60 votes
+          holdings.csv row 5: Y holds 10 ord shares, not counted: Y was dissolved on 2023-09-30 (companies.csv row 6)
+        A is controlled through 60 of 100 votes (60%)
+          classes.csv row 2: 100 ord shares issued, 1 vote each
+          holdings.csv row 2: P holds 60 ord shares, no longer voted by X (dissolved 2023-06-30), 60 votes
+      """)
+  })
+}
