@@ -113,8 +113,9 @@ test "those registers bring out every kind of line" {
 test "with agreements, they bring out every kind of line that names a voter" {
   reports = List.filled_by(seeds, seed => report_on(World.random(u64(seed), has_agreements: true)))
   ending = each(" votes", "though control doesn't rest on them", "is outside the group")
+  wording = each(", voted by ", ", no longer voted by ")
   expect reports.count(report => {
-    report.lines().any(line => line.contains(", voted by ") and line.ends_with(ending))
+    report.lines().any(line => line.contains(wording) and line.ends_with(ending))
   }) >= 3
 }
 

@@ -1,6 +1,6 @@
 // Reads the text of the reports on one day, and compares it with the model.
 import ./load { load }
-import ./model { World, company_count, last_day }
+import ./model { World, company_count, date, last_day }
 import ./model_report
 import ./printed
 
@@ -77,4 +77,31 @@ test "explain gives the model's verdict and its whole chain, row for row" {
       }
     }
   }
+}
+
+test "a row's votes never change hands without a line that names the dissolution" {
+  var moved = 0
+  for seed in 0..seeds {
+    world = World.random_tangle(u64(seed), last_day, has_agreements: true)
+    register = load(world.files())
+    for day in 1..=last_day {
+      before = Survey(register, 0, day - 1)
+      survey = Survey(register, 0, day)
+      for company, ballot in survey.ballots {
+        if company == 0 { continue }
+        for stake in ballot.stakes {
+          earlier = before.ballots[company].stakes.first_where(held => held.row == stake.row)
+          if earlier is none or earlier?.voter == stake.voter { continue }
+          moved += 1
+          expect explain(survey, company).lines().any(line => {
+            line.starts_with("    holdings.csv row {stake.row}: ")
+              and line.contains("dissolved")
+              and line.contains(date(day - 1))
+          })
+        }
+      }
+    }
+  }
+
+  expect moved >= 20
 }

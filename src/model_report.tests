@@ -50,6 +50,14 @@ fn voting_rows(world: World, company: Int, day: Int) -> List<(Int, HoldingRow)> 
   rows
 }
 
+// Words the row's agreement, or returns "" if it has none or its holder is dissolved.
+fn agreement(world: World, row: HoldingRow, day: Int) -> Text {
+  named = row.voted_by else return ""
+  if named == row.holder or world.is_gone(row.holder, day) { return "" }
+  if not world.is_gone(named, day) { return ", voted by C{named}" }
+  ", no longer voted by C{named} (dissolved {date(world.dissolved[named])})"
+}
+
 // Returns none for a holding that the count should leave out.
 fn effect(world: World, row: HoldingRow, day: Int) -> Text? {
   voter = world.voter(row, day)
@@ -60,7 +68,7 @@ fn effect(world: World, row: HoldingRow, day: Int) -> Text? {
   }
 
   if world.is_gone(voter, day) { return "not counted: {dissolution(world, voter)}" }
-  if voter == row.holder and world.declared(voter, day) == "none" { return none }
+  if agreement(world, row, day) == "" and world.declared(voter, day) == "none" { return none }
   "not counted: C{voter} is outside the group"
 }
 
@@ -78,7 +86,7 @@ fn count(world: World, opening: Str, company: Int, day: Int, is_link: Bool) -> T
       own += "\n{holding_line(at, row)} in itself, left out of the total"
     } else if not is_link or is_founding(world, row, day) {
       voter = world.voter(row, day)
-      voted_by = if voter == row.holder { "" } else { ", voted by C{voter}" }
+      voted_by = agreement(world, row, day)
       others += "\n{holding_line(at, row)}{voted_by}, {effect(world, row, day) else continue}"
       if is_member(world, voter, day) { votes += world.votes_of(row, day) }
     }
