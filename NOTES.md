@@ -1,6 +1,9 @@
 # Notes
 
 ## Open questions about the spec
+- Should a chain list a row whose votes went back to an outsider when its voter was dissolved? A chain
+  has only the rows that control rests on, and leaves out a standing agreement with an outsider. So
+  it leaves this one out too, even if the voter was once a member. The company's own count lists it.
 - Can a company sign over the shares that it holds in itself? The ticket doesn't refuse such a row,
   but SPEC.md and rule 3 give those shares no votes. So the row is accepted, and nobody votes it. It
   stays out of the total, its line names no voter, and it brings no warning from `group` and nothing
@@ -53,8 +56,11 @@
 - A holding of 0 shares is accepted and ignored.
 - The threshold alone decides control. If the office sets it at 40%, it doesn't matter that an
   outsider holds the other 60%.
-- A count lists a row that's voted from outside the group only if an agreement stands on it, or its
-  holder has a declared status or is dissolved. Classes without votes are left out of counts.
+- A count lists a row that's voted from outside the group only if it has an agreement, standing or
+  lapsed, or its holder has a declared status or is dissolved. Classes without votes are left out of
+  counts.
+- A row says "no longer voted by" for as long as it stands and its holder exists, even if its voter
+  was dissolved before it began. Once the holder is dissolved too, its line names no voter.
 - An agreement covers just its own row, so a voter's other agreements don't pass those votes on.
 - The rows under an overallocation or a stale stake name only their holder.
 - `voted_by` is checked on every row, even one of 0 shares or one that has ended.

@@ -106,10 +106,12 @@ holdings.csv may also have a column `voted_by`, for votes that are signed over b
 there gives the row's votes to that company, so they count for the group just when it's the parent
 or a member. A blank cell, a missing column or the holder's own code changes nothing. Any other code
 must be listed, and can't be the company whose shares they are. On days after the holder or the voter
-is dissolved, the cell counts as blank. Counts and chains follow the voter, and name both companies:
+is dissolved, the votes go back to the holder. Counts and chains follow the voter, and name both
+companies. If the voter is dissolved and the holder still exists, they say so:
 
     holdings.csv row 3: X holds 10 ord shares, voted by P, 10 votes
     holdings.csv row 4: P holds 20 ord shares, voted by Y, not counted: Y is outside the group
+    holdings.csv row 5: P holds 60 ord shares, no longer voted by Z (dissolved 2023-06-30), 60 votes
 
 Status goes by votes alone, even "wholly owned", and equity stays with the holder. Shares that a
 company holds in itself have no votes to sign over. For an agreement that begins or ends while the
@@ -173,6 +175,8 @@ Proved about `group` and `explain`:
   `interests` finds its warnings in the same way. That both print them all is only tested.
 - A count of votes lists only that day's holdings, none of them twice, and the ones that it counts add
   up to its figure.
+- The count of all the group's votes in a company lists every row that's signed over, even once its
+  agreement has lapsed, apart from own shares and classes without votes or an issued total.
 - The holdings that control is said to rest on are enough by themselves, and their voters joined the
   group before the company did.
 - The chain in `explain` has every member that the count relies on, back to the parent.
@@ -206,7 +210,8 @@ Only tested:
   overallocated.
 - That a register without agreements gets the same answers as it did before there were any, apart
   from the refusal of misspelled headings and the warnings of dissolved holders.
-- A count's lines on issued totals, own shares, outside voters and overallocation.
+- A count's lines on issued totals, own shares, other outside voters and overallocation, and that a
+  row's votes never change hands without a line that names the dissolution.
 - The totals and rows under an overallocation, and that an overallocation or a stale stake is one
   finding for each unbroken run of days.
 - Which of its two forms a warning of a company that's left out takes, and that an issued total which

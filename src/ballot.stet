@@ -11,6 +11,7 @@ pub data Stake {
   holder: CompanyId,
   shares: Shares,
   voter: CompanyId,
+  named_voter: CompanyId,  // This differs from `voter` once an agreement has lapsed.
   votes: Votes,
 } where votes >= 0
 
@@ -80,6 +81,7 @@ spec fn stakes_among(
       holder: holding.holder,
       shares: holding.shares,
       voter: holding.voter_on(day),
+      named_voter: holding.named_voter(),
       votes: holding.shares * issue.votes_per_share,
     })
 }
@@ -188,6 +190,7 @@ fn Ballot.add_class(edit self, class: ShareClass, at: Size, issuer: CompanyId, d
       holder: holding.holder,
       shares: holding.shares,
       voter: holding.voter_on(day),
+      named_voter: holding.named_voter(),
       votes: i128(holding.shares) * issue.votes_per_share,
     }
 

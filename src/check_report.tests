@@ -112,8 +112,16 @@ test "those registers bring out every kind of line" {
 
 test "with agreements, they bring out every kind of line that names a voter" {
   reports = List.filled_by(seeds, seed => report_on(World.random(u64(seed), has_agreements: true)))
-  ending = each(" votes", "though control doesn't rest on them", "is outside the group")
-  wording = each(", voted by ", ", no longer voted by ")
+
+  // A lapsed agreement on a row that control doesn't rest on is too rare, so main.tests has one.
+  (wording, ending) = each(
+    (", voted by ", " votes"),
+    (", voted by ", "though control doesn't rest on them"),
+    (", voted by ", "is outside the group"),
+    (", no longer voted by ", " votes"),
+    (", no longer voted by ", "is outside the group"),
+  )
+
   expect reports.count(report => {
     report.lines().any(line => line.contains(wording) and line.ends_with(ending))
   }) >= 3

@@ -6,7 +6,16 @@ const majority = Threshold { numerator: 1, denominator: 2, is_inclusive: false }
 fn ballots_of(count: Size, holdings: [(CompanyId, CompanyId, Shares)]) -> List<Ballot> {
   var ballots = List.filled(count, Ballot { total: 100 })
   for (holder, company, shares) in holdings {
-    stake = Stake { class: 0, row: 2, holder, shares, voter: holder, votes: shares }
+    stake = Stake {
+      class: 0,
+      row: 2,
+      holder,
+      shares,
+      voter: holder,
+      named_voter: holder,
+      votes: shares,
+    }
+
     ballots[company].stakes.push(stake)
   }
 

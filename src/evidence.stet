@@ -57,6 +57,11 @@ pub fn full_count(survey: Survey, company: CompanyId) -> Count {
     result.establishes_control(survey)
   }
 
+  // A row that's signed over is always listed, whether or not its agreement still stands.
+  claim every stake in survey.ballots[company].stakes {
+    if stake.named_voter != stake.holder { result.entries.any(entry => entry.stake == stake) }
+  }
+
   entries = survey.ballots[company].stakes.filter_map(stake => {
     Entry { stake, role: try role(survey, company, stake) }
   })
@@ -99,18 +104,17 @@ fn count_of(survey: Survey, company: CompanyId, take entries: List<Entry>) -> Co
 }
 
 // Returns none for a stranger's stake. An outside voter is only worth a mention if the office
-// might have expected its votes to count, or has recorded an agreement with it.
+// might have expected its votes to count, or has recorded an agreement on the row.
 fn role(survey: Survey, company: CompanyId, stake: Stake) -> Role? {
   if survey.group.has(stake.voter) {
     is_later = survey.group.has(company) and not survey.group.rests_on(company, stake)
     return if is_later { :later } else { :pooled }
   }
 
-  if stake.voter != stake.holder { return :outside }
-
-  holder = survey.register.companies[stake.holder]
-  if not holder.exists_on(survey.day) { return :dissolved }
-  if holder.declaration_on(survey.day)?.status is not none { :outside } else { none }
+  voter = survey.register.companies[stake.voter]
+  if not voter.exists_on(survey.day) { return :dissolved }
+  if stake.named_voter != stake.holder { return :outside }
+  if voter.declaration_on(survey.day)?.status is not none { :outside } else { none }
 }
 
 // Whether a company's count, or a link's part in it, depends on this stake's voter being inside.

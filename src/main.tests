@@ -1548,7 +1548,7 @@ test "a row whose voter is dissolved is still listed, and says why its votes wen
   })
 }
 
-test "so does a row in a chain, but not one of a dissolved holder or of a company's own shares"
+test "a lapsed agreement is named in a chain, but not on a dissolved holder's row or own shares"
     with scenarios {
   with_example(() => {
     write_agreements(
@@ -1583,5 +1583,23 @@ test "so does a row in a chain, but not one of a dissolved holder or of a compan
           classes.csv row 2: 100 ord shares issued, 1 vote each
           holdings.csv row 2: P holds 60 ord shares, no longer voted by X (dissolved 2023-06-30), 60 votes
       """)
+  })
+}
+
+test "a lapsed agreement is named on a row that control doesn't rest on" with scenarios {
+  with_example(() => {
+    write_agreements(
+      companies: "P,,\nA,,\nB,,\nX,,2023-06-30",
+      classes: "A,ord,1,100,2020-01-01,\nB,ord,1,100,2020-01-01,",
+      holdings: """
+        P,A,ord,60,2020-01-01,,
+        A,B,ord,60,2020-01-01,,
+        B,A,ord,10,2020-01-01,,X
+        """,
+    )
+    expect run_command("explain r A --parent P --on 2023-07-01").stdout.contains(
+      "    holdings.csv row 4: B holds 10 ord shares, no longer voted by X (dissolved 2023-06-30), "
+        + "10 votes, though control doesn't rest on them\n"
+    )
   })
 }

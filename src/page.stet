@@ -106,7 +106,16 @@ fn Page.entry_text(self, company: Company, entry: Entry) -> Text {
     :dissolved => "not counted: {dissolution(holder)}"
   }
 
-  voted_by = if stake.voter == stake.holder { "" } else { ", voted by {voter.code}" }
+  // While the holder exists, an agreement only lapses because its voter is dissolved.
+  named = @register.companies[stake.named_voter]
+  voted_by = if stake.named_voter == stake.holder or entry.role == :dissolved {
+    ""
+  } else if stake.named_voter == stake.voter {
+    ", voted by {named.code}"
+  } else {
+    ", no longer voted by {named.code} (dissolved {dissolution_date(named)})"
+  }
+
   "{Sheet.holdings.place(stake.row)}: {holder.code} holds {shares}{voted_by}, {effect}"
 }
 

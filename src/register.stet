@@ -70,6 +70,9 @@ pub fn Holding.voter_on(self, day: Day) -> CompanyId {
   if @agreement is some(agreement) and day <= agreement.last { agreement.voter } else { @holder }
 }
 
+// Returns the company that the row gives its votes to, even once that agreement has lapsed.
+pub fn Holding.named_voter(self) -> CompanyId { @agreement?.voter else @holder }
+
 pub fn ShareClass.issued_on(self, day: Day) -> Shares { @issue_on(day)?.shares else 0 }
 
 pub fn ShareClass.allocated_on(self, day: Day) -> i128 {
