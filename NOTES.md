@@ -4,10 +4,6 @@
 - Should a chain list a row whose votes went back to an outsider when its voter was dissolved? A chain
   has only the rows that control rests on, and leaves out a standing agreement with an outsider. So
   it leaves this one out too, even if the voter was once a member. The company's own count lists it.
-- Can a company sign over the shares that it holds in itself? The ticket doesn't refuse such a row,
-  but SPEC.md and rule 3 give those shares no votes. So the row is accepted, and nobody votes it. It
-  stays out of the total, its line names no voter, and it brings no warning from `group` and nothing
-  in `interests`.
 
 ## Rules that must always hold
 1. A company is controlled exactly when the parent and the companies already inside the group have
@@ -20,7 +16,8 @@
 5. Every misclassified company, overallocated class and stale stake is reported, with exactly the
    days on which it's wrong, even if that's one day. Nothing else is reported.
 6. A register with a row that can't be understood is refused. It's never checked without that row.
-7. Ditto marks never make a row vanish from a register that is then checked.
+7. A ditto mark that's a lone `"` in its cell never makes a row vanish from a register that is then
+   checked. Other stray quotes that pair up, such as `" (same deal)` and `"`, or `"""` twice, still can.
 8. `group` warns of each company that exists, is outside the group, and has shares of any class held
    or voted by the parent or a member, once for each of its overallocated classes, unless that day's
    row gives the class no votes. Both it and `interests` warn once of each holding, of any class, that
@@ -61,6 +58,8 @@
   counts.
 - A row says "no longer voted by" for as long as it stands and its holder exists, even if its voter
   was dissolved before it began. Once the holder is dissolved too, its line names no voter.
+- `voted_by` is accepted on a company's own shares, but nobody votes them. Their line names no voter,
+  and they bring no warning from `group` and nothing in `interests`.
 - An agreement covers just its own row, so a voter's other agreements don't pass those votes on.
 - The rows under an overallocation or a stale stake name only their holder.
 - `voted_by` is checked on every row, even one of 0 shares or one that has ended.

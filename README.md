@@ -126,6 +126,9 @@ are ignored without a word.
 Dates are like 2026-03-31. `from` and `to` are both included, and a blank `to` means that the row
 still stands. `dissolved` is the last day on which the company existed. Numbers are plain digits.
 
+If a class's last row ends and nobody is recorded as holding it, it's taken as redeemed. Its votes and
+equity leave the company's totals, with no finding, warning or note.
+
 When shares change hands, end the seller's row on the day before the buyer's begins. If both rows
 have the same day, the shares count twice on it, which can show a day of control that never was.
 

@@ -1603,3 +1603,33 @@ test "a lapsed agreement is named on a row that control doesn't rest on" with sc
     )
   })
 }
+
+test "a voter must be listed even on a row of no shares" with scenarios {
+  with_example(() => {
+    write_agreements(
+      companies: "P,Parent,\nA,Alpha,\nX,Bank,",
+      classes: "A,ord,1,100,2020-01-01,",
+      holdings: "P,A,ord,60,2020-01-01,,\nX,A,ord,0,2020-01-01,,Q",
+      statuses: "A,subsidiary,2020-01-01,",
+    )
+    expect run_command("check r --parent P")
+      == refuses(`holdings.csv row 3: voted_by is "Q", but must be listed in companies.csv`)
+  })
+}
+
+test "a class that ends with no recorded holders is taken as redeemed" with scenarios {
+  with_example(() => {
+    write_agreements(
+      companies: "P,,\nA,,",
+      classes: "A,ord,1,100,2020-01-01,\nA,deferred,0,900,2020-01-01,2022-12-31",
+      holdings: "P,A,ord,60,2020-01-01,,",
+    )
+    (day, figures) =
+      each(("2022-12-31", "6.0000,6.0000,94.0000"), ("2023-01-01", "60.0000,60.0000,40.0000"))
+
+    expect run_command("interests r --parent P --on {day}") == prints("""
+      company,name,status,controlled,votes,direct,interest,minority,rows,note
+      A,,subsidiary,yes,60.0000,{figures},2,
+      """)
+  })
+}
