@@ -16,7 +16,7 @@
 5. Every misclassified company, overallocated class and stale stake is reported, with exactly the
    days on which it's wrong, even if that's one day. Nothing else is reported.
 6. A register with a row that can't be understood is refused. It's never checked without that row.
-7. A ditto mark that's a lone `"` in its cell never makes a row vanish from a register that is then
+7. Ditto marks that are each a lone `"` in a cell never make a row vanish from a register that is then
    checked. Other stray quotes that pair up, such as `" (same deal)` and `"`, or `"""` twice, still can.
 8. `group` warns of each company that exists, is outside the group, and has shares of any class held
    or voted by the parent or a member, once for each of its overallocated classes, unless that day's
