@@ -1,93 +1,96 @@
 # Notes
 
 ## Open questions about the spec
-- Should a chain list a row whose votes went back to an outsider when its voter was dissolved? A chain
-  has only the rows that control rests on, and leaves out a standing agreement with an outsider. So
-  it leaves this one out too, even if the voter was once a member. The company's own count lists it.
+There are none.
 
 ## Rules that must always hold
 1. A company is controlled exactly when the parent and the companies already inside the group have
-   enough of its votes between them, by the office's own threshold. A row's votes are its voter's
-   while an agreement stands, and otherwise its holder's.
+   enough of its votes between them, by the office's own threshold. Nothing else decides it, so with a
+   threshold of 40% it doesn't matter that an outsider holds the other 60%.
 2. Companies that own each other never count as controlled merely because of that circle.
-3. Votes are counted exactly, in whole shares. Shares that a company holds in itself count neither
-   for anyone nor in its total, even if they're signed over.
-4. Every finding of control lists the holdings that establish it, all the way back to the parent.
-5. Every misclassified company, overallocated class and stale stake is reported, with exactly the
+3. Votes are counted exactly, in whole shares, and no row's votes count for two companies at once.
+   They're its voter's while an agreement stands, and otherwise its holder's.
+4. Shares that a company holds in itself count neither for anyone nor in its total. `voted_by` is
+   accepted on them, but nobody votes them. Their line names no voter, and they bring no warning from
+   `group` and nothing in `interests`.
+5. Every finding of control lists the holdings that establish it, all the way back to the parent.
+6. Every misclassified company, overallocated class and stale stake is reported, with exactly the
    days on which it's wrong, even if that's one day. Nothing else is reported.
-6. A register with a row that can't be understood is refused. It's never checked without that row.
-7. Ditto marks that are each a lone `"` in a cell never make a row vanish from a register that is then
+7. A register with a row that can't be understood is refused. It's never checked without that row.
+8. Ditto marks that are each a lone `"` in a cell never make a row vanish from a register that is then
    checked. Other stray quotes that pair up, such as `" (same deal)` and `"`, or `"""` twice, still can.
-8. `group` warns of each company that exists, is outside the group, and has shares of any class held
+   For this rule a line break is LF or CR, and any other white space is a space. A row whose cells have
+   only those is blank, so two lines with just a `"` on each are skipped.
+9. `group` warns of each company that exists, is outside the group, and has shares of any class held
    or voted by the parent or a member, once for each of its overallocated classes, unless that day's
    row gives the class no votes. Both it and `interests` warn once of each holding, of any class, that
    stands that day, whose holder no longer exists, and whose company exists and isn't the parent.
    They warn of nothing else, and no warning changes a figure or who is controlled.
-9. Every interest shown is the exact one rounded down, and lies between 0 and 100%. A circle never
-   creates an interest that the parent's own equity doesn't lead to.
-10. No interest is shown that rests on an overallocated class, in the company itself or in a member
+10. Every interest shown is the exact one rounded down, and lies between 0 and 100%. A circle never
+    creates an interest that the parent's own equity doesn't lead to.
+11. No interest is shown that rests on an overallocated class, in the company itself or in a member
     through which its equity is held.
-11. Equity never changes who is controlled, or any company's status.
-12. No row's votes count for two companies at once.
+12. Equity never changes who is controlled, or any company's status.
 13. An agreement never moves equity, and never adds or removes an overallocation or a stale stake.
-14. A register without agreements gets the same answers as it did before there were any, apart from
-    the refusal of misspelled headings and the warnings of dissolved holders.
 
 ## Other rules
-- `to` and `dissolved` include their day. If the seller's row ends on the day that the buyer's
-  begins, the shares count twice on that day, with no warning unless the class is overallocated.
-- Overallocated shares vote as recorded, and each count that rests on them carries a warning.
-- A stale stake is one held by a dissolved company, or in one. Age alone doesn't make it stale.
-- A subsidiary's shares in its controller count toward status, such as "wholly owned", but never
-  establish control.
-- Identical holdings add up, as two purchases on one day would.
-- A company with no declared status on a day is taken to be declared `none`. The parent's own status
-  isn't checked.
-- After its dissolution a company has no status, is outside the group, and casts no votes. Shares
-  that are still in its name stay in their company's total, and count toward overallocation.
-- Once the parent is dissolved, nothing is controlled. Shares that are still in its name count as
-  held by it for `group`'s warnings, and are warned of like any other dissolved holder's.
-- A company with no votes outstanding has no status and isn't controlled.
-- Shares that are held while their class has no issued total are overallocated, and carry no votes.
-- Issued shares that nobody is recorded as holding aren't a finding, and stay in the total.
-- A holding of 0 shares is accepted and ignored.
-- The threshold alone decides control. If the office sets it at 40%, it doesn't matter that an
-  outsider holds the other 60%.
-- A count lists a row that's voted from outside the group only if it has an agreement, standing or
-  lapsed, or its holder has a declared status or is dissolved. Classes without votes are left out of
-  counts.
-- A row says "no longer voted by" for as long as it stands and its holder exists, even if its voter
-  was dissolved before it began. Once the holder is dissolved too, its line names no voter.
-- `voted_by` is accepted on a company's own shares, but nobody votes them. Their line names no voter,
-  and they bring no warning from `group` and nothing in `interests`.
-- An agreement covers just its own row, so a voter's other agreements don't pass those votes on.
-- The rows under an overallocation or a stale stake name only their holder.
-- `voted_by` is checked on every row, even one of 0 shares or one that has ended.
-- One finding covers an unbroken run of days. A misclassification starts anew when the declaring row
-  or the status found changes, or the company is dissolved. `--from` and `--to` cut a finding's days.
-- A holding whose holder and company are both dissolved is two stale findings, one for each.
-- Percentages are only for reading. They're rounded down to two places, and then say "just over".
+
+### Reading the register
 - Row numbers are a spreadsheet's, so they count the heading. Blank rows are skipped, even above it.
   Any other row must have as many cells as the heading. A column that's read may only appear once.
-- In the rule on misspelled headings, Unicode's soft, plain and non-breaking hyphens are hyphens too,
-  but its dashes aren't. Spaces around the right heading don't make it misspelled.
-- In the rule on ditto marks, a line break is LF or CR, and any other whitespace is a space. A row
-  whose cells have only those is blank, so two lines with just a `"` on each are skipped.
-- Codes, classes and statuses must match exactly, in case too. Spaces around a cell are dropped,
-  but a space outside a cell's quotes isn't valid CSV, and is refused.
+- Codes, classes and statuses must match exactly, in case too. Spaces around a cell or a heading are
+  dropped, but a space outside a cell's quotes isn't valid CSV, and is refused.
+- In a misspelled heading, Unicode's soft, plain and non-breaking hyphens are hyphens too, but its
+  dashes aren't.
 - A register is refused if it names an unlisted company, class or status, lists a company or a status
   twice, or gives two issued totals for a class, or two statuses for a company, on the same day.
+  `voted_by` is checked on every row, even one of 0 shares or one that has ended.
 - Thresholds are refused if two are equal, none means control, one that doesn't mean control is above
   one that does, or one is "at least 0%" or can't be met.
 - To keep the arithmetic exact, a row may have up to 10^15 shares, and a share up to 10^9 votes. A
   percentage has up to four decimal places, and a fraction's terms go up to 1,000,000.
-- A member whose figures are blank blanks those of each company whose equity it holds, even if the
-  parent has no equity in that member. In a circle, two companies' notes may each name the other.
-- The notes in `interests` follow equity alone, even where an overallocated class decides who is a
-  member.
+- A holding of 0 shares is accepted and ignored. Identical holdings add up, as two purchases on one
+  day would.
+
+### Votes and status
+- A company with no declared status on a day is taken to be declared `none`. The parent's own status
+  isn't checked.
+- A company with no votes outstanding has no status and isn't controlled.
+- A subsidiary's shares in its controller count toward status, such as "wholly owned", but never
+  establish control.
+- Overallocated shares vote as recorded, and each count that rests on them carries a warning. But
+  shares that are held while their class has no issued total, which are overallocated too, carry no
+  votes.
+- Issued shares that nobody is recorded as holding aren't a finding, and stay in the total.
+- An agreement covers just its own row, so a voter's other agreements don't pass those votes on.
+- A dissolved company has no status, is outside the group, and casts no votes, so nothing is
+  controlled once the parent is dissolved. Shares that are still in its name stay in their company's
+  total, and count toward overallocation. Those of a dissolved parent still count as the parent's
+  under rule 9, and are warned of like any other dissolved holder's.
+
+### What the reports list
+- One finding covers an unbroken run of days. A misclassification starts anew when the declaring row
+  or the status found changes, or the company is dissolved. `--from` and `--to` cut a finding's days.
+- Only a dissolution makes a stake stale, and never its age. A holding whose holder and company are
+  both dissolved is two findings, one for each.
+- The rows under an overallocation or a stale stake name only their holder.
+- A count lists a row that's voted from outside the group only if it has an agreement, standing or
+  lapsed, or its holder has a declared status or is dissolved. Classes without votes are left out of
+  counts.
+- A chain lists only the rows that control rests on. So it leaves out a row that an outsider votes,
+  even a lapsed one whose voter was once a member. The company's own count lists that row.
+- A row says "no longer voted by" for as long as it stands and its holder exists, even if its voter
+  was dissolved before it began. Once the holder is dissolved too, its line names no voter.
+- The percentages in counts are only for reading. They're rounded down to two places, and then say
+  "just over".
+
+### Interests
+- The notes follow equity alone, even where an overallocated class decides who is a member. A member
+  whose figures are blank blanks those of each company whose equity it holds, even if the parent has
+  no equity in that member. In a circle, two companies' notes may each name the other.
 - The parent's figures are never blank, so its own overallocated classes put a note on nobody.
+- `votes` can be above 100 if a class is overallocated.
+- Codes, names and statuses are printed as the register has them, even one that has control
+  characters, or that a spreadsheet would take for a formula. A lone CR is a line break, and is quoted.
 - `interests` answers within ten seconds for 500 companies of up to 100 million shares, each held by
   up to ten members, in any pattern.
-- In `interests`, `votes` can be above 100 if a class is overallocated.
-- `interests` prints codes, names and statuses as the register has them, even one that has control
-  characters, or that a spreadsheet would take for a formula. A lone CR is a line break, and is quoted.

@@ -211,8 +211,6 @@ Only tested:
 - The short definitions that the proofs share with the code: whether a row stands or a company exists
   on a day, who votes a row, which issued total and declaration apply, and whether a class is
   overallocated.
-- That a register without agreements gets the same answers as it did before there were any, apart
-  from the refusal of misspelled headings and the warnings of dissolved holders.
 - A count's lines on issued totals, own shares, other outside voters and overallocation, and that a
   row's votes never change hands without a line that names the dissolution.
 - The totals and rows under an overallocation, and that an overallocation or a stale stake is one
