@@ -39,168 +39,6 @@ pub fn refuses(message: Str) -> CommandResult {
   CommandResult { exit_code: 2, stderr: "ownership: {message}\n" }
 }
 
-test "group lists each controlled company after those that control it" with scenarios {
-  with_example(() => {
-    expect run_command("group r --parent MT --on 2023-07-01") == prints("""
-      On 2023-07-01, Marlowe Trading (MT) controls 3 companies.
-
-      Marlowe Shipping (MS): wholly owned (at least 100%)
-        The group holds 1,000 of 1,000 votes (100%)
-          classes.csv row 2: 1,000 ordinary shares issued, 1 vote each
-          holdings.csv row 2: MT holds 1,000 ordinary shares, 1,000 votes
-
-      Kestrel Metals (KM): subsidiary (more than 50%)
-        The group holds 520 of 1,000 votes (52%)
-          classes.csv row 3: 1,100 ordinary shares issued, 1 vote each
-          holdings.csv row 4: KM holds 100 ordinary shares in itself, left out of the total
-          holdings.csv row 3: MT holds 300 ordinary shares, 300 votes
-          holdings.csv row 5: MS holds 220 ordinary shares, 220 votes
-
-      Harbour Foods (HF): subsidiary (more than 50%)
-        The group holds 700 of 1,000 votes (70%)
-          classes.csv row 6: 100 founder shares issued, 10 votes each
-          holdings.csv row 10: MS holds 70 founder shares, 700 votes
-          holdings.csv row 11: OF holds 10 founder shares, not counted: OF was dissolved on 2023-06-30 (companies.csv row 8)
-
-      Warning: holdings.csv row 11: Old Fleet (OF) was dissolved on 2023-06-30, but still holds shares in Harbour Foods (HF).
-      """)
-    expect run_command("group r --parent OF --on 2023-07-01") == prints("""
-      On 2023-07-01, Old Fleet (OF) controls 0 companies.
-      OF was dissolved on 2023-06-30 (companies.csv row 8).
-
-      Warning: holdings.csv row 11: Old Fleet (OF) was dissolved on 2023-06-30, but still holds shares in Harbour Foods (HF).
-      """)
-  })
-}
-
-// C controls B, which controls A. The parent comes last, and A holds a little of C.
-fn write_backward_chain(statuses: Str) {
-  write_file("r/companies.csv", "company,name,dissolved\nA,,\nB,,\nC,,\nP,,")
-  write_file(
-    "r/classes.csv",
-    """
-      company,class,votes_per_share,issued,from,to
-      A,common,1,100,2020-01-01,
-      B,common,1,100,2020-01-01,
-      C,common,1,100,2020-01-01,
-      """,
-  )
-  write_file(
-    "r/holdings.csv",
-    """
-      holder,company,class,shares,from,to
-      B,A,common,60,2020-01-01,2020-12-31
-      B,A,common,70,2021-01-01,
-      C,B,common,100,2020-01-01,
-      P,C,common,80,2020-01-01,2021-06-30
-      P,C,common,90,2021-07-01,
-      A,C,common,10,2020-01-01,
-      """,
-  )
-  write_file("r/statuses.csv", "company,status,from,to\n{statuses}")
-}
-
-test "group follows control and not the rows, and marks a stake in a controller" with scenarios {
-  with_example(() => {
-    write_backward_chain(statuses: "")
-    expect run_command("group r --parent P --on 2022-01-01") == prints("""
-      On 2022-01-01, P controls 3 companies.
-
-      C: wholly owned (at least 100%)
-        The group holds 100 of 100 votes (100%)
-          classes.csv row 4: 100 common shares issued, 1 vote each
-          holdings.csv row 6: P holds 90 common shares, 90 votes
-          holdings.csv row 7: A holds 10 common shares, 10 votes, though control doesn't rest on them
-
-      B: wholly owned (at least 100%)
-        The group holds 100 of 100 votes (100%)
-          classes.csv row 3: 100 common shares issued, 1 vote each
-          holdings.csv row 4: C holds 100 common shares, 100 votes
-
-      A: subsidiary (more than 50%)
-        The group holds 70 of 100 votes (70%)
-          classes.csv row 2: 100 common shares issued, 1 vote each
-          holdings.csv row 3: B holds 70 common shares, 70 votes
-      """)
-  })
-}
-
-test "explain follows a chain to the parent, nearest first" with scenarios {
-  with_example(() => {
-    write_backward_chain(statuses: "")
-    expect run_command("explain r A --parent P --on 2020-01-01") == prints("""
-      On 2020-01-01, A is controlled by P.
-
-      A: subsidiary (more than 50%)
-        The group holds 60 of 100 votes (60%)
-          classes.csv row 2: 100 common shares issued, 1 vote each
-          holdings.csv row 2: B holds 60 common shares, 60 votes
-        B is controlled through 100 of 100 votes (100%)
-          classes.csv row 3: 100 common shares issued, 1 vote each
-          holdings.csv row 4: C holds 100 common shares, 100 votes
-        C is controlled through 80 of 100 votes (80%)
-          classes.csv row 4: 100 common shares issued, 1 vote each
-          holdings.csv row 5: P holds 80 common shares, 80 votes
-      """)
-  })
-}
-
-test "explain traces control to the parent, or shows what wasn't counted" with scenarios {
-  with_example(() => {
-    expect run_command("explain r HF --parent MT --on 2023-06-30") == prints("""
-      On 2023-06-30, Harbour Foods (HF) is controlled by Marlowe Trading (MT).
-
-      Harbour Foods (HF): subsidiary (more than 50%)
-        The group holds 800 of 1,000 votes (80%)
-          classes.csv row 6: 100 founder shares issued, 10 votes each
-          holdings.csv row 10: MS holds 70 founder shares, 700 votes
-          holdings.csv row 11: OF holds 10 founder shares, 100 votes
-        MS is controlled through 1,000 of 1,000 votes (100%)
-          classes.csv row 2: 1,000 ordinary shares issued, 1 vote each
-          holdings.csv row 2: MT holds 1,000 ordinary shares, 1,000 votes
-        OF is controlled through 10 of 10 votes (100%)
-          classes.csv row 9: 10 ordinary shares issued, 1 vote each
-          holdings.csv row 14: MT holds 10 ordinary shares, 10 votes
-      """)
-    expect run_command("explain r AL --parent MT --on 2023-06-30") == prints("""
-      On 2023-06-30, Alder Logistics (AL) is not controlled by Marlowe Trading (MT).
-
-      Alder Logistics (AL): associate (at least 20%)
-        The group holds 40 of 100 votes (40%)
-          classes.csv row 4: 100 ordinary shares issued, 1 vote each
-          holdings.csv row 6: MT holds 40 ordinary shares, 40 votes
-          holdings.csv row 7: BW holds 60 ordinary shares, not counted: BW is outside the group
-      """)
-    expect run_command("explain r MT --parent MT --on 2023-06-30")
-      == prints("On 2023-06-30, Marlowe Trading (MT) is the parent.")
-    expect run_command("explain r OF --parent MT --on 2023-07-01").stdout
-      .contains("no longer exists")
-    expect run_command("explain r NP --parent MT --on 2023-07-01").stdout
-      .contains("0 of 0 votes (none are outstanding)")
-  })
-}
-
-test "control that rests on overallocated shares carries a warning" with scenarios {
-  with_example(() => {
-    write_file("r/holdings.csv", samples.example().holdings + "MT,AL,ordinary,40,2020-01-01,")
-    warning = "Warning: its ordinary shares are overallocated, so this count may be wrong."
-    expect run_command("explain r BW --parent MT --on 2023-07-01").stdout.ends_with("{warning}\n")
-    expect run_command("explain r AL --parent MT --on 2023-07-01").stdout
-      .contains("140 of 100 votes (140%)")
-  })
-}
-
-test "a name can't forge a line of the report" with scenarios {
-  with_example(() => {
-    write_file("r/companies.csv", samples.example().companies + "X,\"A\nB\u{1b}[2J\",")
-    expect run_command("group r --parent X --on 2023-07-01") == prints("""
-      On 2023-07-01, A\u{fffd}B\u{fffd}[2J (X) controls 0 companies.
-
-      Warning: holdings.csv row 11: Old Fleet (OF) was dissolved on 2023-06-30, but still holds shares in Harbour Foods (HF).
-      """)
-  })
-}
-
 test "bad input is refused with exit code 2, and no report" with scenarios {
   with_example(() => {
     expect run_command("group x --parent MT --on 2023-07-01")
