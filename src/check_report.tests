@@ -17,7 +17,8 @@ fn findings_on(report: Str, day: Int) -> List<List<Text>> {
   printed.sections_on(report, day).filter(section => not section[0].starts_with("Checked "))
 }
 
-// The order of a chain depends on the days before, and the examples in main.tests have it.
+// The order of a chain depends on the days before, and the examples in commands/check.tests have
+// it.
 fn in_any_order(findings: [List<Text>]) -> List<Text> {
   findings.map(paragraphs => paragraphs.sorted().join("\n")).sorted()
 }
@@ -113,7 +114,8 @@ test "those registers bring out every kind of line" {
 test "with agreements, they bring out every kind of line that names a voter" {
   reports = List.filled_by(seeds, seed => report_on(World.random(u64(seed), has_agreements: true)))
 
-  // A lapsed agreement on a row that control doesn't rest on is too rare, so main.tests has one.
+  // A lapsed agreement on a row that control doesn't rest on is too rare, so
+  // commands/lapsed_agreements.tests has one.
   (wording, ending) = each(
     (", voted by ", " votes"),
     (", voted by ", "though control doesn't rest on them"),
