@@ -52,6 +52,55 @@ test "check keeps to the days that it's given" {
   expect backward.exit_code == 2 and backward.stderr.contains("--to is before --from")
 }
 
+test "--from and --to cut the days of every kind of finding, but not those of its rows" {
+  files = samples.files(
+    companies: """
+      company,name,dissolved
+      P,Parent,
+      A,Alpha,
+      D,Delta,2023-06-30
+      X,Partner,
+      """,
+    classes: """
+      company,class,votes_per_share,issued,from,to
+      A,ord,1,100,2020-01-01,2023-08-31
+      A,ord,1,105,2023-09-01,
+      D,ord,1,100,2020-01-01,
+      """,
+    holdings: """
+      holder,company,class,shares,from,to
+      P,A,ord,60,2020-01-01,
+      X,A,ord,40,2020-01-01,
+      X,A,ord,10,2023-01-01,2024-03-31
+      P,D,ord,100,2020-01-01,
+      """,
+    statuses: """
+      company,status,from,to
+      A,subsidiary,2020-01-01,
+      D,wholly owned,2020-01-01,
+      """,
+  )
+
+  expect run_on(files, "check r --parent P --from 2023-03-01 --to 2023-12-31") == finds("""
+    MISCLASSIFIED: Delta (D), from 2023-07-01 to 2023-12-31
+      Declared: wholly owned (at least 100%), in statuses.csv row 3
+      Found: no status, since D was dissolved on 2023-06-30 (companies.csv row 4)
+
+    OVERALLOCATED: ord shares of Alpha (A), from 2023-03-01 to 2023-12-31
+      110 shares held, 10 more than the 100 issued (classes.csv row 2), from 2023-03-01 to 2023-08-31
+      110 shares held, 5 more than the 105 issued (classes.csv row 3), from 2023-09-01 to 2023-12-31
+        holdings.csv row 2: P holds 60 ord shares from 2020-01-01 onward
+        holdings.csv row 3: X holds 40 ord shares from 2020-01-01 onward
+        holdings.csv row 4: X holds 10 ord shares from 2023-01-01 to 2024-03-31
+
+    STALE: the stake of Parent (P) in Delta (D), from 2023-07-01 to 2023-12-31
+      D was dissolved on 2023-06-30 (companies.csv row 4)
+        holdings.csv row 5: P holds 100 ord shares from 2020-01-01 onward
+
+    Checked 4 companies and 4 holdings: 3 findings (1 misclassified, 1 overallocated, 1 stale).
+    """)
+}
+
 test "any one kind of finding is enough for exit code 1" {
   // KM is left undeclared for one day, and MS is overallocated on another.
   var files = samples.example()

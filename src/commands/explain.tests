@@ -65,3 +65,25 @@ test "control that rests on overallocated shares carries a warning" {
   expect run_on(files, "explain r AL --parent MT --on 2023-07-01").stdout
     .contains("140 of 100 votes (140%)")
 }
+
+test "explain says just that a dissolved company no longer exists" {
+  files = samples.files(
+    companies: """
+      company,name,dissolved
+      P,Parent,
+      A,Alpha,2023-12-31
+      """,
+    classes: """
+      company,class,votes_per_share,issued,from,to
+      A,ord,1,100,2020-01-01,
+      """,
+    holdings: """
+      holder,company,class,shares,from,to
+      P,A,ord,60,2020-01-01,2023-12-31
+      """,
+  )
+
+  expect run_on(files, "explain r A --parent P --on 2024-01-01") == prints(
+    "On 2024-01-01, Alpha (A) no longer exists: A was dissolved on 2023-12-31 (companies.csv row 3)."
+  )
+}

@@ -174,3 +174,43 @@ test "a lapsed agreement is named on a row that control doesn't rest on" {
       + "10 votes, though control doesn't rest on them\n"
   )
 }
+
+test "a lapsed row whose votes went back to an outsider is in a count, but not in a chain" {
+  files = samples.files(
+    companies: """
+      company,name,dissolved
+      P,Parent,
+      A,Alpha,
+      B,Beta,
+      M,Nominee,2023-06-30
+      Y,Partner,
+      """,
+    classes: """
+      company,class,votes_per_share,issued,from,to
+      A,ord,1,100,2020-01-01,
+      B,ord,1,100,2020-01-01,
+      M,ord,1,100,2020-01-01,
+      """,
+    holdings: """
+      holder,company,class,shares,from,to,voted_by
+      P,A,ord,60,2020-01-01,,
+      Y,A,ord,10,2020-01-01,,M
+      A,B,ord,60,2020-01-01,,
+      Y,B,ord,10,2020-01-01,,M
+      P,M,ord,100,2020-01-01,2023-06-30,
+      """,
+  )
+
+  expect run_on(files, "explain r B --parent P --on 2024-01-01") == prints("""
+    On 2024-01-01, Beta (B) is controlled by Parent (P).
+
+    Beta (B): subsidiary (more than 50%)
+      The group holds 60 of 100 votes (60%)
+        classes.csv row 3: 100 ord shares issued, 1 vote each
+        holdings.csv row 4: A holds 60 ord shares, 60 votes
+        holdings.csv row 5: Y holds 10 ord shares, no longer voted by M (dissolved 2023-06-30), not counted: Y is outside the group
+      A is controlled through 60 of 100 votes (60%)
+        classes.csv row 2: 100 ord shares issued, 1 vote each
+        holdings.csv row 2: P holds 60 ord shares, 60 votes
+    """)
+}

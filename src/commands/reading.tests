@@ -6,6 +6,53 @@ import /src/sheet { Sheet }
 
 with scenarios
 
+test "a file is read as a spreadsheet saves it, with its columns in any order" {
+  rows: List<Text> = [
+    "\u{feff}Note, Company ,HOLDER,class,shares,from,to,note",
+    "first,A,P,ord,200,2020-01-01,,",
+    ",,,,,,,",
+    "",
+    ",B,A,ord, 250 ,2020-01-01,,second",
+    ",G,P,ord,199,2020-01-01,,",
+  ]
+
+  files = samples.files(
+    companies: """
+      company,name,dissolved
+      P,Parent,
+      A,Alpha,
+      B,Beta,
+      G,Gamma,
+      """,
+    classes: """
+      company,class,votes_per_share,issued,from,to
+      A,ord,1,300,2020-01-01,
+      B,ord,1,300,2020-01-01,
+      G,ord,1,300,2020-01-01,
+      """,
+    holdings: "{rows.join("\r\n")}\r\n",
+    thresholds: """
+      status,votes,control
+      associate,at least 20%,no
+      subsidiary,at least 2/3,yes
+      """,
+  )
+
+  expect run_on(files, "group r --parent P --on 2024-01-01") == prints("""
+    On 2024-01-01, Parent (P) controls 2 companies.
+
+    Alpha (A): subsidiary (at least 2/3)
+      The group holds 200 of 300 votes (just over 66.66%)
+        classes.csv row 2: 300 ord shares issued, 1 vote each
+        holdings.csv row 2: P holds 200 ord shares, 200 votes
+
+    Beta (B): subsidiary (at least 2/3)
+      The group holds 250 of 300 votes (just over 83.33%)
+        classes.csv row 3: 300 ord shares issued, 1 vote each
+        holdings.csv row 5: A holds 250 ord shares, 250 votes
+    """)
+}
+
 test "bad input is refused with exit code 2, and no report" {
   var files = samples.example()
   expect run_on(files, "group x --parent MT --on 2023-07-01")
@@ -159,6 +206,38 @@ test "a misspelled heading for equity is refused in every command" {
 
   expect run_on(files, each(every_command))
     == refuses(`classes.csv: the heading "Equity per-share" must be spelled "equity_per_share"`)
+}
+
+test "a heading is refused for a column that's repeated, misspelled or missing" {
+  (headings, cells, complaints) = each(
+    ("to,voted_by,Voted_By", ",,", "holdings.csv line 1: two columns have the same name"),
+    (
+      "until,Voted By",
+      ",",
+      """
+        holdings.csv: the heading "Voted By" must be spelled "voted_by"
+        ownership: holdings.csv: there is no column called "to"
+        """,
+    ),
+  )
+
+  files = samples.files(
+    companies: """
+      company,name,dissolved
+      P,,
+      A,,
+      """,
+    classes: """
+      company,class,votes_per_share,issued,from,to
+      A,ord,1,100,2020-01-01,
+      """,
+    holdings: """
+      holder,company,class,shares,from,{headings}
+      P,A,ord,60,2020-01-01,{cells}
+      """,
+  )
+
+  expect run_on(files, "check r --parent P") == refuses(complaints)
 }
 
 test "a heading with more words, or in another file, is still a spare column" {
