@@ -1,11 +1,10 @@
 #!/usr/bin/env python3
 """Runs the built program, $PROGRAM, on registers as large as a trading house's, and larger."""
 import datetime
-import os
 import random
-import resource
-import subprocess
 import sys
+
+from harness import run_timed, write_register
 
 START = datetime.date(2000, 1, 1)
 DAYS = 9000
@@ -15,24 +14,15 @@ def date(day):
     return (START + datetime.timedelta(day)).isoformat()
 
 
-def write_register(folder, count, holdings, statuses, **replaced):
-    """Company C0 is the parent, X is an outsider, and each company has issued 1,000 shares.
-
-    The holdings may all end with a voter.
-    The rows of any sheet can be replaced, by its name with `_rows` added."""
-    voted_by = ",voted_by" if holdings[0].count(",") == 6 else ""
-    sheets = {
-        "companies": ["company,name,dissolved", "X,,"] + [f"C{i},," for i in range(count)],
-        "thresholds": ["status,votes,control", "subsidiary,more than 50%,yes"],
-        "classes": ["company,class,votes_per_share,issued,from,to"]
-        + [f"C{i},A,1,1000,{date(0)}," for i in range(count)],
-        "holdings": [f"holder,company,class,shares,from,to{voted_by}"] + holdings,
-        "statuses": ["company,status,from,to"] + [f"C{i},subsidiary,{date(0)}," for i in statuses],
+def group(count, holdings, declared):
+    """The sheets of a group in which C0 is the parent, X is an outsider, and each company has issued
+    1,000 shares. The companies in `declared` are declared subsidiaries."""
+    return {
+        "companies": ["X,,"] + [f"C{i},," for i in range(count)],
+        "classes": [f"C{i},A,1,1000,{date(0)}," for i in range(count)],
+        "holdings": holdings,
+        "statuses": [f"C{i},subsidiary,{date(0)}," for i in declared],
     }
-    os.makedirs(folder, exist_ok=True)
-    for name, rows in sheets.items():
-        with open(f"{folder}/{name}.csv", "w") as file:
-            file.write("\n".join(rows[:1] + replaced.get(f"{name}_rows", rows[1:])) + "\n")
 
 
 def traded_stake(rng, holder, company, low, high, trades):
@@ -76,38 +66,29 @@ def signed_over(row):
 
 
 def faults(rng, count):
-    """Ways to get most of a register wrong, each as the rows that replace the sound ones."""
+    """Ways to get most of a register wrong, each as the sheets that replace the sound ones."""
     members = range(1, count)
     yield "late", {
-        "statuses_rows": [f"C{i},subsidiary,{date(rng.randrange(DAYS // 2, DAYS))}," for i in members]
+        "statuses": [f"C{i},subsidiary,{date(rng.randrange(DAYS // 2, DAYS))}," for i in members]
     }
     yield "lapsing", {
-        "statuses_rows": [
+        "statuses": [
             f"C{i},subsidiary,{date(day)},{date(day + rng.randrange(100))}"
             for i in members
             for day in range(0, DAYS, 2000)
         ]
     }
     yield "overallocated", {
-        "classes_rows": [f"C{i},A,1,{rng.randint(1, 500)},{date(0)}," for i in range(count)]
+        "classes": [f"C{i},A,1,{rng.randint(1, 500)},{date(0)}," for i in range(count)]
     }
     yield "dissolved", {
-        "companies_rows": ["X,,", "C0,,"] + [f"C{i},,{date(rng.randrange(DAYS))}" for i in members]
+        "companies": ["X,,", "C0,,"] + [f"C{i},,{date(rng.randrange(DAYS))}" for i in members]
     }
-
-
-def processor_time():
-    usage = resource.getrusage(resource.RUSAGE_CHILDREN)
-    return usage.ru_utime + usage.ru_stime
 
 
 def run(arguments, exit_code, expected):
-    """Returns the size of the report, and the processor time, which doesn't count any waiting."""
-    started = processor_time()
-    done = subprocess.run(
-        [os.environ["PROGRAM"], *arguments.split(), "--parent", "C0"], capture_output=True
-    )
-    seconds = processor_time() - started
+    """Returns the size of the report, and the processor time."""
+    done, seconds = run_timed(arguments)
     print(f"{arguments}: {seconds:.1f} s, {len(done.stdout):,} bytes")
     if done.returncode != exit_code or expected.encode() not in done.stdout:
         sys.exit(f"expected {expected!r}, got {done.returncode}: {done.stdout[-300:]} {done.stderr}")
@@ -115,22 +96,23 @@ def run(arguments, exit_code, expected):
 
 
 # 1,000 companies and 20,000 holdings, with a change on most days of 25 years.
-write_register("sound", 1000, web(1000), range(1, 1000))
+sound = group(1000, web(1000), range(1, 1000))
+write_register("sound", sound)
 _, unit = run("check sound", 0, "Checked 1,001 companies and 19,980 holdings: no findings.")
 run("group sound --on 2020-01-01", 0, "controls 999 companies")
 
 # The same, once the issued total of every company has lapsed.
 lapsed = [f"C{i},A,1,1000,{date(0)},2019-12-31" for i in range(1000)]
-write_register("lapsed", 1000, web(1000), range(1, 1000), classes_rows=lapsed)
+write_register("lapsed", {**sound, "classes": lapsed})
 run("group lapsed --on 2020-01-01", 0, "0 companies.\n\nWarning: C1 is left out, but classes.csv")
 
 # The sound one, with one company in fifty undeclared for the whole time.
-write_register("undeclared", 1000, web(1000), [i for i in range(1, 1000) if i % 50])
+write_register("undeclared", group(1000, web(1000), [i for i in range(1, 1000) if i % 50]))
 run("check undeclared", 1, "19 findings (19 misclassified, 0 overallocated, 0 stale)")
 
 # The sound one, with all of the group's votes signed over to it by X.
-signed = [signed_over(row) for row in web(1000)]
-write_register("signed", 1000, signed, range(1, 1000))
+signed = {**sound, "holdings": [signed_over(row) for row in sound["holdings"]]}
+write_register("signed", signed)
 if run("check signed", 0, "19,980 holdings: no findings.")[1] > 3 * unit:
     sys.exit("agreements made the check over three times as slow")
 run("group signed --on 2020-01-01", 0, "controls 999 companies")
@@ -139,11 +121,11 @@ run("interests signed --on 2020-01-01", 0, ",0.0000,0.0000,100.0000,")
 
 # The same, once X has been dissolved and all of its agreements have lapsed.
 partner_gone = ["X,,2019-12-31"] + [f"C{i},," for i in range(1000)]
-write_register("unsigned", 1000, signed, range(1, 1000), companies_rows=partner_gone)
+write_register("unsigned", {**signed, "companies": partner_gone})
 run("check unsigned --from 2019-01-01", 1, "(999 misclassified, 0 overallocated, ")
 
 # A group of under a third the size, whose statuses haven't been entered yet.
-write_register("unentered", 300, web(300), [])
+write_register("unentered", group(300, web(300), []))
 if run("check unentered", 1, "299 findings (299 misclassified")[1] > 4 * unit:
     sys.exit("300 undeclared companies took over four times as long as 1,000 sound ones")
 
@@ -152,7 +134,7 @@ rng = random.Random(2)
 chain = []
 for i in range(1, 500):
     chain += traded_stake(rng, f"C{(i + 1) % 500}", i, 501, 999, 2)
-write_register("chain", 500, chain, range(2, 500))
+write_register("chain", group(500, chain, range(2, 500)))
 run("check chain", 1, "1 finding (1 misclassified, 0 overallocated, 0 stale)")
 run("explain chain C1 --on 2020-01-01", 0, "C499 is controlled through")
 
@@ -161,10 +143,11 @@ run("explain chain C1 --on 2020-01-01", 0, "C499 is controlled through")
 BYTES_PER_UNIT = 12_000_000
 slow = []
 for shape, count, holdings in [("web", 400, web(400)), ("tiers", 300, tiers(300, 50))]:
-    write_register(shape, count, holdings, range(1, count))
+    sheets = group(count, holdings, range(1, count))
+    write_register(shape, sheets)
     _, when_sound = run(f"check {shape}", 0, "no findings")
-    for fault, rows in faults(random.Random(4), count):
-        write_register(f"{shape}-{fault}", count, holdings, range(1, count), **rows)
+    for fault, faulty in faults(random.Random(4), count):
+        write_register(f"{shape}-{fault}", {**sheets, **faulty})
         size, seconds = run(f"check {shape}-{fault}", 1, " findings (")
         allowed = 3 * when_sound + unit * max(size / BYTES_PER_UNIT, 0.5)
         if seconds > allowed:

@@ -1,11 +1,10 @@
 #!/usr/bin/env python3
 """Runs $PROGRAM's `interests` on large groups, and checks its figures and its time."""
 import csv
-import os
 import random
-import resource
-import subprocess
 import sys
+
+from harness import run_timed, write_register
 
 COUNT = 1000
 CIRCLE = 40
@@ -15,21 +14,13 @@ SECONDS = 10
 # company is the parent.
 
 
-def write_register(folder, register):
-    sheets = {
-        "companies": ["company,name,dissolved"] + [f"C{i},," for i in range(len(register))],
-        "thresholds": ["status,votes,control", "subsidiary,more than 50%,yes"],
-        "classes": ["company,class,votes_per_share,issued,equity_per_share,from,to"],
-        "holdings": ["holder,company,class,shares,from,to"],
-        "statuses": ["company,status,from,to"],
-    }
+def sheets_of(register):
+    sheets = {"companies": [], "classes": [], "holdings": [], "statuses": []}
     for i, (issued, weight, stakes) in enumerate(register):
-        sheets["classes"].append(f"C{i},A,1,{issued},{weight},2020-01-01,")
+        sheets["companies"].append(f"C{i},,")
+        sheets["classes"].append(f"C{i},A,1,{issued},2020-01-01,,{weight}")
         sheets["holdings"] += [f"C{holder},C{i},A,{shares},2020-01-01," for holder, shares in stakes]
-    os.makedirs(folder, exist_ok=True)
-    for name, rows in sheets.items():
-        with open(f"{folder}/{name}.csv", "w") as file:
-            file.write("\n".join(rows) + "\n")
+    return sheets
 
 
 def chain(small_holders, outside=10**12):
@@ -80,7 +71,8 @@ PATTERNS = {
 
 
 def by_repeating_the_sums(register):
-    """Starts from nothing, and applies the ticket's sum to 60 places until nothing changes."""
+    """Starts from nothing, and sets each interest to the sum of each holder's fraction times the
+    interest in that holder, to 60 places, until nothing changes."""
     one = 10**60
     interests = [one] + [0] * (len(register) - 1)
     while True:
@@ -91,19 +83,13 @@ def by_repeating_the_sums(register):
             return [interest * 10**6 // one for interest in interests[1:]]
 
 
-def processor_time():
-    usage = resource.getrusage(resource.RUSAGE_CHILDREN)
-    return usage.ru_utime + usage.ru_stime
-
-
 def check(name, register, expected=None):
-    write_register(name, register)
-    started = processor_time()
-    command = [os.environ["PROGRAM"], "interests", name, "--parent", "C0", "--on", "2024-12-31"]
-    done = subprocess.run(command, stdout=subprocess.PIPE, text=True, check=True, timeout=6 * SECONDS)
-    report = done.stdout
-    seconds = processor_time() - started
+    write_register(name, sheets_of(register))
+    done, seconds = run_timed(f"interests {name} --on 2024-12-31", timeout=6 * SECONDS)
     print(f"{name}: {seconds:.1f} s")
+    if done.returncode != 0:
+        sys.exit(f"{name}: expected exit code 0, got {done.returncode}: {done.stderr}")
+    report = done.stdout.decode()
     printed = [int(row["interest"].replace(".", "")) for row in csv.DictReader(report.splitlines())]
     if printed != (expected or by_repeating_the_sums(register)):
         sys.exit(f"{name}: the interests are wrong")
