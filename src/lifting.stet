@@ -5,11 +5,10 @@
 //
 // No rows are swapped, so no square at a matrix's top left may have a determinant of 0.
 import big { Integer }
+import ./matrix { Solution }
 
 // This is a prime. It's small enough that an i128 holds the sum of a row's products of two digits.
 const first_base = 1_125_899_906_842_597
-
-pub data Solution { numerators: List<Integer>, denominator: Integer }
 
 // Each row has a factor for each unknown, and they add up to its item in `sums`. The denominator is
 // above 0.

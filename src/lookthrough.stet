@@ -3,7 +3,7 @@ import big { Integer }
 import graph { Graph }
 import ./equity { Equity, Portion }
 import ./lifting
-import ./matrix
+import ./matrix { Solution }
 import ./register { CompanyId }
 import ./trail { Trail, circles_stay_off, is_closed }
 
@@ -80,7 +80,7 @@ pub fn solve(equities: [Equity], parent: CompanyId) -> Fractions {
   answer
 }
 
-// The elimination isn't proved, so its answer is put back into every sum.
+// The solvers aren't proved, so their answer is put back into every sum.
 fn Fractions.passes_check(self, equities: [Equity], parent: CompanyId, trail: Trail) -> Bool {
   require parent < equities.size == @numerators.size
   claim if result { @fits(equities, parent) and @keeps_to(trail, equities.size) }
@@ -102,39 +102,53 @@ spec fn Fractions.keeps_to(self, trail: Trail, count: Size) -> Bool {
   every id in 0..count { trail.has(id) or @above(id) == 0 }
 }
 
+// Solves one circle at a time. The parent has all of itself, so its numerator is the denominator.
 fn propose(equities: [Equity], parent: CompanyId, trail: Trail) -> Fractions {
-  circles =
-    holders_first(equities, parent).filter(circle => circle[0] != parent and trail.has(circle[0]))
-
-  // Starting from a multiple of a circle's determinant keeps its numerators whole. If that would be
-  // slow to find, the circle is solved by lifting, and everything so far is scaled to suit.
-  is_quick = circles.map(circle => matrix.is_quick(factors(equities, circle)))
-  var denominator = Integer.from_int(1)
-  for at, circle in circles {
-    if is_quick[at] {
-      denominator = denominator.mul(matrix.determinant(factors(equities, circle)))
-    }
-  }
+  circles = holders_first(equities, parent)
+    .filter(members => members[0] != parent and trail.has(members[0]))
+    .map(members => Circle(equities, members))
 
   var numerators = List.filled(equities.size, Integer.from_int(0))
-  numerators[parent] = denominator
-  for position, circle in circles {
-    // The circle's own numerators are still 0, so these sums have just what comes from outside it.
-    sums = circle.map(id => passed_on(equities[id], numerators))
-    var rows = factors(equities, circle)
-    found = if is_quick[position] {
-      for at, sum in sums { rows[at].push(sum) }
-      matrix.solve(rows)
-    } else {
-      solution = lifting.solve(rows, sums)
+  numerators[parent] = first_denominator(circles)
+  for circle in circles {
+    solution = circle.solve(equities, numerators)
+
+    // If the circle's numerators aren't whole, everything so far is scaled until they are.
+    if solution.denominator != Integer.from_int(1) {
       for edit numerator in numerators { numerator = numerator.mul(solution.denominator) }
-      solution.numerators
     }
 
-    for at, numerator in found { numerators[circle[at]] = numerator }
+    for at, member in circle.members { numerators[member] = solution.numerators[at] }
   }
 
   Fractions { denominator: numerators[parent], numerators }
+}
+
+// Starting from 1 would give the same interests, but a long chain would be slow to scale at every
+// link. A circle needs no scaling if the denominator already has its determinant as a factor.
+fn first_denominator(circles: [Circle]) -> Integer {
+  var product = Integer.from_int(1)
+  for circle in circles {
+    if circle.determinant is some(determinant) { product = product.mul(determinant) }
+  }
+
+  product
+}
+
+// Companies that hold one another. `determinant` is none if they're too tangled to eliminate.
+type Circle { members: List<Int>, square: List<List<Integer>>, determinant: Integer? }
+
+fn Circle.new(equities: [Equity], members: [Int]) -> Circle {
+  square = factors(equities, members)
+  determinant: Integer? = if matrix.is_quick(square) { matrix.determinant(square) } else { none }
+  Circle { members, square, determinant }
+}
+
+// Returns the members' numerators, given those of every company that holds them from outside.
+fn Circle.solve(self, equities: [Equity], numerators: [Integer]) -> Solution {
+  // The members' own numerators are still 0, so these sums have just what comes from outside.
+  sums = @members.map(id => passed_on(equities[id], numerators))
+  if @determinant is none { lifting.solve(@square, sums) } else { matrix.solve(@square, sums) }
 }
 
 // Splits the companies into circles that hold one another, each after those that hold its equity.

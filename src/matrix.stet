@@ -3,6 +3,8 @@
 // No rows are swapped, so no square at a matrix's top left may have a determinant of 0.
 import big { Integer }
 
+pub data Solution { numerators: List<Integer>, denominator: Integer }
+
 // This is a little more than a circle of 40 needs if they all hold one another.
 const slight_work_per_row = 100_000
 
@@ -29,22 +31,31 @@ pub fn is_quick(square: [List<Integer>]) -> Bool {
 
 pub fn determinant(take square: List<List<Integer>>) -> Integer { eliminate(edit square) }
 
-// Each row has a factor for each unknown, and then what they add up to. The unknowns have to be
-// whole numbers, as they are if every sum is a multiple of the determinant.
-pub fn solve(take rows: List<List<Integer>>) -> List<Integer> {
-  _ = eliminate(edit rows)
+// Each row has a factor for each unknown, and they add up to its item in `sums`. The denominator is
+// 1 if the unknowns are whole, and otherwise the determinant.
+pub fn solve(square: [List<Integer>], sums: [Integer]) -> Solution {
+  var rows = List.filled_by(square.size, at => square[at] + [sums[at]])
+  last_pivot = eliminate(edit rows)
+  substitute(rows, Integer.from_int(1))
+    else substitute(rows, last_pivot)
+    else panic("the determinant is a denominator of every unknown")
+}
+
+// Works up through triangular rows that each end with their sum. Returns none if an unknown can't
+// be put over this denominator.
+fn substitute(rows: [List<Integer>], denominator: Integer) -> Solution? {
   size = rows.size
-  var unknowns = List.filled(size, Integer.from_int(0))
+  var numerators = List.filled(size, Integer.from_int(0))
   for at, row in reverse rows {
-    var rest = copy row[size]
+    var rest = row[size].mul(denominator)
     for column in at + 1..size {
-      if not row[column].is_zero() { rest = rest.sub(row[column].mul(unknowns[column])) }
+      if not row[column].is_zero() { rest = rest.sub(row[column].mul(numerators[column])) }
     }
 
-    unknowns[at] = divide_exactly(rest, row[at])
+    numerators[at] = try whole_quotient(rest, row[at])
   }
 
-  unknowns
+  Solution { numerators, denominator }
 }
 
 // Makes the rows triangular, and returns the determinant. What's left below the diagonal means
@@ -76,8 +87,11 @@ fn eliminate(edit rows: [List<Integer>]) -> Integer {
   pivot
 }
 
-fn divide_exactly(number: Integer, divisor: Integer) -> Integer {
+fn whole_quotient(number: Integer, divisor: Integer) -> Integer? {
   division = number.div_rem_floor(divisor) else panic("no pivot is 0")
-  if not division.remainder.is_zero() { panic("each division comes out whole") }
-  division.quotient
+  if division.remainder.is_zero() { division.quotient } else { none }
+}
+
+fn divide_exactly(number: Integer, divisor: Integer) -> Integer {
+  whole_quotient(number, divisor) else panic("each division comes out whole")
 }

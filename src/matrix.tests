@@ -1,8 +1,7 @@
 import random
 
-fn integers(rows: [List<Int>]) -> List<List<Integer>> {
-  rows.map(row => row.map(cell => Integer.from_int(cell)))
-}
+fn numbers(cells: [Int]) -> List<Integer> { cells.map(cell => Integer.from_int(cell)) }
+fn integers(rows: [List<Int>]) -> List<List<Integer>> { rows.map(row => numbers(row)) }
 
 test "the determinant counts the rows that no step changes" {
   expect determinant(integers([[7]])) == Integer.from_int(7)
@@ -15,18 +14,25 @@ test "equations that were made from an answer give it back, however sparse they 
   size = 1 + rng.below(9)
   sparseness = 1 + rng.below(4)
   unknowns = List.filled_by(size, _ => rng.below(2000) - 1000)
-  rows = List.filled_by(size, at => {
+  square = List.filled_by(size, at => {
     var row = List.filled_by(size, _ => {
       if rng.below(sparseness) == 0 { -rng.below(1_000_000_000_000) } else { 0 }
     })
 
     row[at] = 1 + rng.below(3) - row.sum()
-    var sum = 0
-    for column, factor in row { sum += factor * unknowns[column] }
-    row + [sum]
+    row
   })
 
-  expect solve(integers(rows)) == unknowns.map(unknown => Integer.from_int(unknown))
+  sums = square.map(row => List.filled_by(size, at => row[at] * unknowns[at]).sum())
+  expect solve(integers(square), numbers(sums))
+    == Solution { numerators: numbers(unknowns), denominator: Integer.from_int(1) }
+}
+
+test "if any unknown isn't whole, they're all put over the determinant" {
+  expect solve(integers([[100, -20], [-70, 100]]), numbers([1, 0]))
+    == Solution { numerators: numbers([100, 70]), denominator: Integer.from_int(8600) }
+  expect solve(integers([[2, 0], [0, 3]]), numbers([1, 3]))
+    == Solution { numerators: numbers([3, 6]), denominator: Integer.from_int(6) }
 }
 
 // Each row has a cell this many steps on from the diagonal, for each of `steps`.
