@@ -1,6 +1,6 @@
 // Who has how many of one company's votes on one day.
 import ./period { Day }
-import ./register { Company, CompanyId, Holding, Issue, ShareClass, Shares }
+import ./register { AgreementState, Company, CompanyId, Holding, Issue, ShareClass, Shares }
 import ./threshold { Votes }
 
 // Each `class` is a position in the company's classes. A stake is a row of holdings.csv as it
@@ -11,7 +11,7 @@ pub data Stake {
   holder: CompanyId,
   shares: Shares,
   voter: CompanyId,
-  named_voter: CompanyId,  // This differs from `voter` once an agreement has lapsed.
+  agreement: AgreementState,
   votes: Votes,
 } where votes >= 0
 
@@ -81,7 +81,7 @@ spec fn stakes_among(
       holder: holding.holder,
       shares: holding.shares,
       voter: holding.voter_on(day),
-      named_voter: holding.named_voter(),
+      agreement: holding.agreement_on(day),
       votes: holding.shares * issue.votes_per_share,
     })
 }
@@ -190,13 +190,13 @@ fn Ballot.add_class(edit self, class: ShareClass, at: Size, issuer: CompanyId, d
       holder: holding.holder,
       shares: holding.shares,
       voter: holding.voter_on(day),
-      named_voter: holding.named_voter(),
+      agreement: holding.agreement_on(day),
       votes: i128(holding.shares) * issue.votes_per_share,
     }
 
     if holding.holder == issuer {
       own_shares += holding.shares
-      @own_stakes.push(Stake { ..stake, voter: issuer, votes: 0 })
+      @own_stakes.push(Stake { ..stake, voter: issuer, agreement: :unsigned, votes: 0 })
     } else {
       @stakes.push(stake)
     }

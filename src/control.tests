@@ -12,7 +12,7 @@ fn ballots_of(count: Size, holdings: [(CompanyId, CompanyId, Shares)]) -> List<B
       holder,
       shares,
       voter: holder,
-      named_voter: holder,
+      agreement: :unsigned,
       votes: shares,
     }
 

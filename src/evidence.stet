@@ -59,7 +59,7 @@ pub fn full_count(survey: Survey, company: CompanyId) -> Count {
 
   // A row that's signed over is always listed, whether or not its agreement still stands.
   claim every stake in survey.ballots[company].stakes {
-    if stake.named_voter != stake.holder { result.entries.any(entry => entry.stake == stake) }
+    if stake.agreement != :unsigned { result.entries.any(entry => entry.stake == stake) }
   }
 
   entries = survey.ballots[company].stakes.filter_map(stake => {
@@ -113,7 +113,7 @@ fn role(survey: Survey, company: CompanyId, stake: Stake) -> Role? {
 
   voter = survey.register.companies[stake.voter]
   if not voter.exists_on(survey.day) { return :dissolved }
-  if stake.named_voter != stake.holder { return :outside }
+  if stake.agreement != :unsigned { return :outside }
   if voter.declaration_on(survey.day)?.status is not none { :outside } else { none }
 }
 

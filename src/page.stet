@@ -1,5 +1,6 @@
 // A report's text, and the wording that all of the reports share.
 import printf
+import ./ballot { Stake }
 import ./evidence { Count, Entry }
 import ./period { day_text }
 import ./register { Company, CompanyId, Register }
@@ -96,27 +97,29 @@ pub fn Page.count_rows(edit self, depth: Size, count: Count) {
 fn Page.entry_text(self, company: Company, entry: Entry) -> Text {
   stake = entry.stake
   holder = @register.companies[stake.holder]
-  voter = @register.companies[stake.voter]
+  place = Sheet.holdings.place(stake.row)
   shares = amount(stake.shares, "{company.classes[stake.class].name} share")
   votes = amount(stake.votes, "vote")
   effect = match entry.role {
     :pooled => votes
     :later => "{votes}, though control doesn't rest on them"
-    :outside => "not counted: {voter.code} is outside the group"
-    :dissolved => "not counted: {dissolution(holder)}"
+    :outside => "not counted: {@register.companies[stake.voter].code} is outside the group"
+    :dissolved => return "{place}: {holder.code} holds {shares}, not counted: {dissolution(holder)}"
   }
 
-  // While the holder exists, an agreement only lapses because its voter is dissolved.
-  named = @register.companies[stake.named_voter]
-  voted_by = if stake.named_voter == stake.holder or entry.role == :dissolved {
-    ""
-  } else if stake.named_voter == stake.voter {
-    ", voted by {named.code}"
-  } else {
-    ", no longer voted by {named.code} (dissolved {dissolution_date(named)})"
-  }
+  "{place}: {holder.code} holds {shares}{@agreement_text(stake)}, {effect}"
+}
 
-  "{Sheet.holdings.place(stake.row)}: {holder.code} holds {shares}{voted_by}, {effect}"
+// This is for a holder that still exists, whose agreement only lapses if its voter is dissolved.
+fn Page.agreement_text(self, stake: Stake) -> Text {
+  match stake.agreement {
+    :unsigned => ""
+    :standing => ", voted by {@register.companies[stake.voter].code}"
+    :lapsed(id) => {
+      former = @register.companies[id]
+      ", no longer voted by {former.code} (dissolved {dissolution_date(former)})"
+    }
+  }
 }
 
 expect percentage(1, 2) == "50%"

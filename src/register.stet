@@ -50,6 +50,9 @@ pub data Holding {
 // holder exist.
 pub data Agreement { voter: CompanyId, last: Day }
 
+// Where a holding's agreement stands on one day. A lapsed one has the company that used to vote it.
+pub type AgreementState = unsigned | standing | lapsed(CompanyId)
+
 // `status` is a position in the scale, or none for a company that's declared to have no status.
 pub data Declaration { status: Size?, period: Period, row: Int }
 
@@ -70,8 +73,10 @@ pub fn Holding.voter_on(self, day: Day) -> CompanyId {
   if @agreement is some(agreement) and day <= agreement.last { agreement.voter } else { @holder }
 }
 
-// Returns the company that the row gives its votes to, even once that agreement has lapsed.
-pub fn Holding.named_voter(self) -> CompanyId { @agreement?.voter else @holder }
+pub fn Holding.agreement_on(self, day: Day) -> AgreementState {
+  agreement = @agreement else return :unsigned
+  if day <= agreement.last { :standing } else { :lapsed(agreement.voter) }
+}
 
 pub fn ShareClass.issued_on(self, day: Day) -> Shares { @issue_on(day)?.shares else 0 }
 
@@ -84,7 +89,9 @@ pub fn ShareClass.is_overallocated_on(self, day: Day) -> Bool {
 }
 
 pub spec fn Holding.is_same_on(self, day: Day, other: Day) -> Bool {
-  @period.covers(day) == @period.covers(other) and @voter_on(day) == @voter_on(other)
+  @period.covers(day) == @period.covers(other)
+    and @voter_on(day) == @voter_on(other)
+    and @agreement_on(day) == @agreement_on(other)
 }
 
 // Whether the same rows stand on both days, with the same voters.

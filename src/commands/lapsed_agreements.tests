@@ -147,6 +147,38 @@ test "a lapsed agreement is named in a chain, but not on a dissolved holder's ro
     """)
 }
 
+test "an agreement on a company's own shares lapses without starting a new count" {
+  files = samples.files(
+    companies: """
+      company,name,dissolved
+      P,,
+      A,,
+      X,,2023-06-30
+      """,
+    classes: """
+      company,class,votes_per_share,issued,from,to
+      A,ord,1,100,2020-01-01,
+      """,
+    holdings: """
+      holder,company,class,shares,from,to,voted_by
+      P,A,ord,60,2020-01-01,,
+      A,A,ord,20,2020-01-01,,X
+      """,
+  )
+
+  expect run_on(files, "check r --parent P") == finds("""
+    MISCLASSIFIED: A, from 2020-01-01 onward
+      Declared: nothing in statuses.csv
+      Found: subsidiary (more than 50%), controlled
+      The group holds 60 of 80 votes (75%) from 2020-01-01 onward
+        classes.csv row 2: 100 ord shares issued, 1 vote each
+        holdings.csv row 3: A holds 20 ord shares in itself, left out of the total
+        holdings.csv row 2: P holds 60 ord shares, 60 votes
+
+    Checked 3 companies and 2 holdings: 1 finding (1 misclassified, 0 overallocated, 0 stale).
+    """)
+}
+
 test "a lapsed agreement is named on a row that control doesn't rest on" {
   files = samples.files(
     companies: """
