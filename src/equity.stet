@@ -125,7 +125,7 @@ pub proof fn agreements_move_no_equity(
   holder: CompanyId,
   day: Day,
 ) {
-  require company.is_signed_over(other)
+  require company.is_same_but_for_agreements(other)
   claim equity_on(company, id, day) == equity_on(other, id, day)
   claim equity_held(company, holder, day) == equity_held(other, holder, day)
 }

@@ -132,6 +132,6 @@ pub proof fn agreements_change_no_overallocation(
   at: Size,
   day: Day,
 ) {
-  require register.is_signed_over(other)
+  require register.is_same_but_for_agreements(other)
   claim is_overallocated(register, id, at, day) == is_overallocated(other, id, at, day)
 }

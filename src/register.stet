@@ -125,8 +125,7 @@ pub spec fn Register.is_reweighted(self, other: Register) -> Bool {
     and every id, company in @companies { company.is_reweighted(other.companies[id]) }
 }
 
-// Whether the rows are the same, apart from their agreements.
-pub spec fn ShareClass.is_signed_over(self, other: ShareClass) -> Bool {
+pub spec fn ShareClass.is_same_but_for_agreements(self, other: ShareClass) -> Bool {
   @issues == other.issues
     and @holdings.size == other.holdings.size
     and every at, holding in @holdings {
@@ -134,15 +133,15 @@ pub spec fn ShareClass.is_signed_over(self, other: ShareClass) -> Bool {
     }
 }
 
-pub spec fn Company.is_signed_over(self, other: Company) -> Bool {
+pub spec fn Company.is_same_but_for_agreements(self, other: Company) -> Bool {
   @dissolved == other.dissolved
     and @classes.size == other.classes.size
-    and every at, class in @classes { class.is_signed_over(other.classes[at]) }
+    and every at, class in @classes { class.is_same_but_for_agreements(other.classes[at]) }
 }
 
-pub spec fn Register.is_signed_over(self, other: Register) -> Bool {
+pub spec fn Register.is_same_but_for_agreements(self, other: Register) -> Bool {
   @companies.size == other.companies.size
-    and every id, company in @companies { company.is_signed_over(other.companies[id]) }
+    and every id, company in @companies { company.is_same_but_for_agreements(other.companies[id]) }
 }
 
 // Returns the last day before the row next begins or ends, or its agreement lapses.

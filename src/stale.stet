@@ -136,7 +136,7 @@ pub proof fn agreements_change_no_stale_stake(
   party: CompanyId,
   day: Day,
 ) {
-  require register.is_signed_over(other)
+  require register.is_same_but_for_agreements(other)
   claim every id, company in register.companies, at, class in company.classes, place, holding in class.holdings {
     is_stale(register, id, at, holding, party, day)
       == is_stale(other, id, at, other.companies[id].classes[at].holdings[place], party, day)
