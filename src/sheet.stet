@@ -22,50 +22,67 @@ pub type Row { pub readonly number: Int, names: [Text], cells: [Text] }
 
 // Passes on each row that isn't blank, and returns a message for each thing that's wrong.
 pub fn Sheet.each_row(self, text: Str, handle: fn(Row) fails BadRow) -> List<Text> {
-  var complaints = List<Text>()
+  // csv.named_reader would refuse a blank row of the wrong width, and spare columns of one name.
+  var reader = csv.reader(text, ','), complaints = List<Text>()
   {
-    // csv.named_reader would refuse a blank row of the wrong width, and spare columns of one name.
-    var reader = csv.reader(text, ',')
-    names: List<Text> = if next_filled_row(edit reader) {
-      if reader.row.any(may_follow_ditto) { return [@ditto_complaint(reader.row_number)] }
-      complaints = reader.row.filter_map(heading => @misspelling(unicode.trim(heading)))
-      reader.row.map(name => unicode.trim(name).lower_ascii())
-    } else {
-      []
-    }
-
-    for column in @columns.words() {
-      match names.count(name => name == column) {
-        0 => complaints.push("{@file_name()}: there is no column called \"{column}\"")
-        1 => {}
-        else => fail csv.ParseError { line: reader.line, kind: :duplicate_column }
-      }
-    }
-
-    if @optional_columns.words().any(column => names.count(name => name == column) > 1) {
-      fail csv.ParseError { line: reader.line, kind: :duplicate_column }
-    }
-
-    if not complaints.is_empty() { return complaints }
-    while next_filled_row(edit reader) {
-      // This comes first, since marks in different columns also give a row the wrong width.
-      if reader.row.any(may_follow_ditto) {
-        complaints.push(@ditto_complaint(reader.row_number))
-        continue
-      }
-
-      if reader.row.size != names.size {
-        fail csv.ParseError { line: reader.line, kind: :wrong_cell_count }
-      }
-
-      row = Row { number: reader.row_number, names, cells: reader.row }
-      handle(row) catch e { complaints.push("{@place(row.number)}: {e.message}") }
-    }
+    names = @read_heading(edit reader, edit complaints)
+    if complaints.is_empty() { @read_rows(edit reader, names, edit complaints, handle) }
   } catch e {
     complaints.push("{@file_name()} line {e.line}: {e.kind.message()}")
   }
 
   complaints
+}
+
+// Returns the columns' names, which can only be trusted if it adds no complaint.
+fn Sheet.read_heading(self, edit reader: csv.Reader, edit complaints: List<Text>) -> List<Text> {
+  headings: List<Text> = if next_filled_row(edit reader) { reader.row } else { [] }
+  if headings.any(may_follow_ditto) {
+    complaints.push(@ditto_complaint(reader.row_number))
+    return []
+  }
+
+  complaints.append(headings.filter_map(heading => @misspelling(unicode.trim(heading))))
+  names = headings.map(heading => unicode.trim(heading).lower_ascii())
+  @check_columns(names, reader.line, edit complaints)
+  names
+}
+
+// Complains of each required column that's missing, but fails at the first column that's read and
+// is repeated.
+fn Sheet.check_columns(self, names: [Text], line: Size, edit complaints: List<Text>) {
+  required = @columns.words().list()
+  for column in required + @optional_columns.words().list() {
+    count = names.count(name => name == column)
+    if count > 1 { fail csv.ParseError { line, kind: :duplicate_column } }
+    if count == 0 and required.has(column) {
+      complaints.push("{@file_name()}: there is no column called \"{column}\"")
+    }
+  }
+}
+
+// Carries on after a bad row, but fails at one that has the wrong width or isn't valid CSV.
+fn Sheet.read_rows(
+  self,
+  edit reader: csv.Reader,
+  names: [Text],
+  edit complaints: List<Text>,
+  handle: fn(Row) fails BadRow,
+) {
+  while next_filled_row(edit reader) {
+    // This comes first, since marks in different columns also give a row the wrong width.
+    if reader.row.any(may_follow_ditto) {
+      complaints.push(@ditto_complaint(reader.row_number))
+      continue
+    }
+
+    if reader.row.size != names.size {
+      fail csv.ParseError { line: reader.line, kind: :wrong_cell_count }
+    }
+
+    row = Row { number: reader.row_number, names, cells: reader.row }
+    handle(row) catch e { complaints.push("{@place(row.number)}: {e.message}") }
+  }
 }
 
 // Complains of a heading that's nearly an optional column's, which would otherwise pass for a spare

@@ -39,6 +39,22 @@ test "a column that's given twice is refused, even if it's spelled another way" 
   expect complaints.size == 1 and complaints[0].starts_with("statuses.csv line 1: ")
 }
 
+test "a heading's faults come in order, and a repeated column or a ditto mark hides later ones" {
+  misspelled = `holdings.csv: the heading "Voted By" must be spelled "voted_by"`
+  no_holder = `holdings.csv: there is no column called "holder"`
+  no_end = `holdings.csv: there is no column called "to"`
+  repeated = "holdings.csv line 1: two columns have the same name"
+  expect heading_complaints("") == [misspelled, no_holder, no_end]
+  expect heading_complaints(",shares") == [misspelled, no_holder, repeated]
+  expect heading_complaints(",voted_by,voted_by") == [misspelled, no_holder, no_end, repeated]
+  expect heading_complaints(",shares,\"\n\"") == [ditto_in(:holdings, 1)]
+}
+
+// The row is too short, so it would bring a complaint of its own if it were read.
+fn heading_complaints(more: Str) -> List<Text> {
+  Sheet.holdings.each_row("company,class,shares,from,Voted By{more}\nA", _ => {})
+}
+
 test "a number is whole, unsigned and in range" {
   cell = each("1.5", "-1", "+1", "1e3", "\"1,000\"", "1001", "99999999999999999999", "")
   complaints = Sheet.companies.each_row("company,name,dissolved\nA,{cell},\nB,1000,\nC,0,", row => {
