@@ -1,12 +1,10 @@
 // The reports on a single day: the whole group, or one company's place in it.
 import ./evidence
-import ./omission { Omission }
 import ./page { Page, dissolution, share_of_votes }
 import ./period { day_text }
 import ./register { CompanyId }
-import ./sheet { Sheet }
-import ./stranded
 import ./survey { Survey }
+import ./warnings
 
 pub fn list_group(survey: Survey) -> Text {
   var page = Page(survey.register)
@@ -20,12 +18,8 @@ pub fn list_group(survey: Survey) -> Text {
     add_standing(edit page, survey, member)
   }
 
-  omissions = omission.find(survey)
-  left_behind = stranded.find(survey.register, survey.parent, survey.day)
-  if not (omissions.is_empty() and left_behind.is_empty()) { page.line(0, "") }
-  for left_out in omissions { add_warning(edit page, survey, left_out) }
-  for shares in left_behind { page.warn_of(shares) }
-  page.text
+  warned = warnings.for_group(survey)
+  if warned.is_empty() { page.text } else { "{page.text}\n{warned}" }
 }
 
 pub fn explain(survey: Survey, id: CompanyId) -> Text {
@@ -60,15 +54,4 @@ fn add_standing(edit page: Page, survey: Survey, id: CompanyId) {
   page.line(0, "{page.title(id)}: {page.status(survey.earned_status(id))}")
   page.line(1, "The group holds {share_of_votes(count)}")
   page.count_rows(2, count)
-}
-
-fn add_warning(edit page: Page, survey: Survey, left_out: Omission) {
-  class = survey.register.companies[left_out.company].classes[left_out.class]
-  reason = if class.issue_on(survey.day) is none {
-    "{Sheet.classes.file_name()} gives no issued total for its {class.name} shares"
-  } else {
-    "its {class.name} shares are overallocated"
-  }
-
-  page.line(0, "Warning: {page.title(left_out.company)} is left out, but {reason}.")
 }

@@ -1,10 +1,9 @@
 // The parent's interest in each company, as CSV.
 import ./evidence
 import ./interest { Figures, Interests, whole }
-import ./page { Page }
 import ./register { CompanyId }
-import ./stranded
 import ./survey { Survey }
+import ./warnings
 
 // The lines of `warnings` are no part of the CSV.
 pub data Report { text: Text, has_notes: Bool, warnings: Text }
@@ -19,12 +18,7 @@ pub fn write(survey: Survey) -> Report {
     text.add("{cells(survey, id, figures).map(cell => quoted(cell)).join(",")}\n")
   }
 
-  var warnings = Page(survey.register)
-  for shares in stranded.find(survey.register, survey.parent, survey.day) {
-    warnings.warn_of(shares)
-  }
-
-  Report { text, has_notes, warnings: warnings.text }
+  Report { text, has_notes, warnings: warnings.for_interests(survey) }
 }
 
 fn cells(survey: Survey, id: CompanyId, figures: Figures) -> List<Text> {

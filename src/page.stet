@@ -5,7 +5,6 @@ import ./evidence { Count, Entry }
 import ./period { day_text }
 import ./register { Company, CompanyId, Register }
 import ./sheet { Sheet }
-import ./stranded { Stranded }
 import ./threshold { Votes }
 
 pub type Page { pub readonly register: read Register, pub readonly text: Text }
@@ -30,23 +29,13 @@ pub fn Page.status(self, position: Size?) -> Text {
   "{status.name} ({status.wording})"
 }
 
-fn dissolution_date(company: Company) -> Text {
+pub fn dissolution_date(company: Company) -> Text {
   day_text(company.dissolved else panic("only a dissolved company is described as one"))
 }
 
 pub fn dissolution(company: Company) -> Text {
   place = Sheet.companies.place(company.row)
   "{company.code} was dissolved on {dissolution_date(company)} ({place})"
-}
-
-pub fn Page.warn_of(edit self, stranded: Stranded) {
-  holder = stranded.holding.holder
-  date = dissolution_date(@register.companies[holder])
-  @line(
-    0,
-    "Warning: {Sheet.holdings.place(stranded.holding.row)}: {@title(holder)} was dissolved on "
-      + "{date}, but still holds shares in {@title(stranded.company)}.",
-  )
 }
 
 pub fn amount(number: i128, noun: Str) -> Text {
