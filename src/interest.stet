@@ -87,7 +87,8 @@ pub fn Interests.new(survey: Survey) -> Interests {
   })
 
   blank = Trail.follow(equities, List.filled_by(companies.size, id => {
-    id != survey.parent and (is_overallocated(companies[id], survey.day) or equities[id].total == 0)
+    id != survey.parent
+      and (overallocates_votes_or_equity(companies[id], survey.day) or equities[id].total == 0)
   }))
 
   known = List.filled_by(companies.size, id => if blank.has(id) { Equity {} } else { equities[id] })
@@ -95,7 +96,7 @@ pub fn Interests.new(survey: Survey) -> Interests {
   Interests { survey, equities, blank, exact: lookthrough.solve(known, survey.parent) }
 }
 
-fn is_overallocated(company: Company, day: Day) -> Bool {
+fn overallocates_votes_or_equity(company: Company, day: Day) -> Bool {
   claim result == has_excess(company, day)
 
   company.classes.any(class => class.is_overallocated_on(day) and not carries_nothing(class, day))
@@ -127,7 +128,10 @@ pub fn Interests.figures(self, id: CompanyId) -> Figures {
   }
 
   equity = @equities[id]
-  if is_overallocated(@survey.register.companies[id], @survey.day) { return :overallocated }
+  if overallocates_votes_or_equity(@survey.register.companies[id], @survey.day) {
+    return :overallocated
+  }
+
   if equity.total == 0 { return :no_equity }
   proof holders_have_portions(self, id)
   holders = equity.portions.map(portion => portion.holder)
@@ -158,7 +162,8 @@ spec fn is_listed(survey: Survey, id: CompanyId) -> Bool {
     and any class in company.classes, holding in class.holdings {
       holding.is_held_on(survey.day)
         and holding.holder != id
-        and (is_inside(survey.register, survey.parent, survey.day, holding.holder)
+        and (holding.holder == survey.parent
+          or is_inside(survey.register, survey.parent, survey.day, holding.holder)
           or is_inside(survey.register, survey.parent, survey.day, holding.voter_on(survey.day)))
     }
 }
@@ -171,21 +176,8 @@ pub fn listed(survey: Survey) -> List<CompanyId> {
   var ids = List<CompanyId>()
   for id, company in survey.register.companies {
     if id == survey.parent or not company.exists_on(survey.day) { continue }
-    has_row = company.classes.any(class => {
-      class.holdings.any(holding => survey.holds_or_votes(holding, id))
-    })
-
-    if has_row { ids.push(id) }
+    if not survey.group_rows(id).is_empty() { ids.push(id) }
   }
 
   ids
-}
-
-// Returns the day's rows in a company that the parent or a member holds or votes, ascending.
-pub fn group_rows(survey: Survey, id: CompanyId) -> List<Int> {
-  survey.register.companies[id].classes
-    .flat_map(class => class.holdings)
-    .filter(holding => survey.holds_or_votes(holding, id))
-    .map(holding => holding.row)
-    .sorted()
 }

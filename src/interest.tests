@@ -64,5 +64,5 @@ test "the rows are those of every class, but not a company's own or an outsider'
     register_of("A,o,1,9,1 A,x,0,9,0 B,o,1,9,1", "P,A,x,1 A,A,o,1 P,A,o,5 C,A,o,1 P,A,o,0 P,B,o,0")
 
   survey = Survey(register, 0, 0)
-  expect listed(survey) == [1] and group_rows(survey, 1) == [2, 4]
+  expect listed(survey) == [1] and survey.group_rows(1) == [2, 4]
 }

@@ -35,7 +35,7 @@ fn cells(survey: Survey, id: CompanyId, figures: Figures) -> List<Text> {
     ["", "", ""]
   }
 
-  rows = interest.group_rows(survey, id).map(row => "{row}").join(" ")
+  rows = survey.group_rows(id).map(row => "{row}").join(" ")
   note = match figures {
     :known(_, _) => ""
     :overallocated => "overallocated"

@@ -53,7 +53,7 @@ pub fn find(survey: Survey) -> List<Omission> {
   var found = List<Omission>()
   for id, company in survey.register.companies {
     if survey.group.has(id) or not company.exists_on(survey.day) { continue }
-    if not has_group_row(survey, id) { continue }
+    if survey.group_rows(id).is_empty() { continue }
     for at, class in company.classes {
       invariant is_done_before(found, survey, id, at) and is_in_order(found)
 
@@ -63,15 +63,4 @@ pub fn find(survey: Survey) -> List<Omission> {
   }
 
   found
-}
-
-// This reads the holdings and not the ballot, which leaves out a class that has no issued total or
-// no votes. A dissolved parent is outside the group, but shares may still be in its name.
-fn has_group_row(survey: Survey, id: CompanyId) -> Bool {
-  survey.register.companies[id].classes.any(class => {
-    class.holdings.any(holding => {
-      survey.holds_or_votes(holding, id)
-        or (holding.holder == survey.parent and holding.is_held_on(survey.day))
-    })
-  })
 }

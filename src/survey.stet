@@ -135,12 +135,33 @@ pub fn Survey.earned_status(self, company: CompanyId) -> Size? {
   @register.scale.earned(@group.votes(ballot.stakes), ballot.total)
 }
 
-// Whether this is one of the day's holdings in a company that the parent or a member either holds
-// or votes. Shares that the company holds in itself count for nobody.
-pub fn Survey.holds_or_votes(self, holding: Holding, issuer: CompanyId) -> Bool {
+// Returns the numbers of the day's rows in a company that the parent or a member holds or votes,
+// ascending. This reads the holdings and not the ballot, which leaves out a class that has no
+// issued total or no votes.
+pub fn Survey.group_rows(self, id: CompanyId) -> List<Int> {
+  claim result.is_empty() == @register.companies[id].classes.all(class => {
+    class.holdings.all(holding => not @holds_or_votes(holding, id))
+  })
+
+  var rows = List<Int>()
+  for class in @register.companies[id].classes {
+    for holding in class.holdings {
+      if @holds_or_votes(holding, id) { rows.push(holding.row) }
+    }
+  }
+
+  rows.sort()
+  rows
+}
+
+// Shares that a company holds in itself count for nobody. A dissolved parent is outside the group,
+// but shares may still be in its name.
+fn Survey.holds_or_votes(self, holding: Holding, issuer: CompanyId) -> Bool {
   holding.is_held_on(@day)
     and holding.holder != issuer
-    and (@group.has(holding.holder) or @group.has(holding.voter_on(@day)))
+    and (holding.holder == @parent
+      or @group.has(holding.holder)
+      or @group.has(holding.voter_on(@day)))
 }
 
 // Returns the controlled companies, each after all those that its control rests on.
