@@ -102,58 +102,3 @@ fn Group.next_round(self, ballots: [Ballot], control: Threshold, round: Size) ->
 
   Group { rounds }
 }
-
-pub spec fn votes_from_outside(circle: [CompanyId], stakes: [Stake]) -> Int {
-  stakes.sum(stake => if circle.has(stake.voter) { 0 } else { stake.votes })
-}
-
-// Whether these companies fall short of control even with every vote that's cast outside them.
-spec fn needs_its_own_votes(circle: [CompanyId], ballots: [Ballot], control: Threshold) -> Bool {
-  every id, ballot in ballots {
-    if circle.has(id) {
-      not reaches(control, votes_from_outside(circle, ballot.stakes), ballot.total)
-    }
-  }
-}
-
-// Companies that could only be controlled through one another's votes all stay outside the group.
-pub proof fn circles_stay_outside(
-  ballots: [Ballot],
-  parent: CompanyId,
-  control: Threshold,
-  circle: [CompanyId],
-) {
-  require parent < ballots.size and not circle.has(parent)
-  require needs_its_own_votes(circle, ballots, control)
-  claim if Group.grow(ballots, parent, control) returns group {
-    every id in circle { not group.has(id) }
-  }
-
-  if Group.grow(ballots, parent, control) returns group {
-    prove every id in circle { not group.has(id) } by {
-      if group.rounds.get(id) is some(some(round)) {
-        none_joined_before(group, ballots, parent, control, circle, round + 1)
-      }
-    }
-  }
-}
-
-proof fn none_joined_before(
-  group: Group,
-  ballots: [Ballot],
-  parent: CompanyId,
-  control: Threshold,
-  circle: [CompanyId],
-  round: Int,
-) {
-  require round >= 0 and is_founded(group, ballots, parent, control)
-  require not circle.has(parent) and needs_its_own_votes(circle, ballots, control)
-  claim every id in circle { not group.had_before(id, round) }
-  decreases round
-
-  if round == 0 { return }
-  none_joined_before(group, ballots, parent, control, circle, round - 1)
-  prove every ballot in ballots {
-    pooled_before(group, ballot.stakes, round - 1) <= votes_from_outside(circle, ballot.stakes)
-  }
-}

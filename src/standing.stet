@@ -1,7 +1,7 @@
 // Where a company stands on one day, defined from the register alone. Nothing here runs: it's what
 // the claims about the group and the findings are measured against.
 import ./ballot { Ballot, Stake, equity_changes_no_ballot, stakes_on, total_on }
-import ./control { Group, is_complete, is_founded, pooled, pooled_before, votes_from_outside }
+import ./control { Group, is_complete, is_founded, pooled, pooled_before }
 import ./period { Day }
 import ./register { CompanyId, Register }
 import ./threshold { reaches }
@@ -103,6 +103,10 @@ spec fn needs_its_own_votes(circle: [CompanyId], register: Register, day: Day) -
       not reaches(register.scale.control.threshold, votes, total_on(company, id, day))
     }
   }
+}
+
+spec fn votes_from_outside(circle: [CompanyId], stakes: [Stake]) -> Int {
+  stakes.sum(stake => if circle.has(stake.voter) { 0 } else { stake.votes })
 }
 
 pub proof fn equity_changes_no_standing(
