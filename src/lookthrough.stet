@@ -118,7 +118,7 @@ fn propose(equities: [Equity], parent: CompanyId, trail: Trail) -> Fractions {
       for edit numerator in numerators { numerator = numerator.mul(solution.denominator) }
     }
 
-    for at, member in circle.members { numerators[member] = solution.numerators[at] }
+    for at, numerator in take solution.numerators { numerators[circle.members[at]] = numerator }
   }
 
   Fractions { denominator: numerators[parent], numerators }

@@ -36,26 +36,30 @@ pub fn determinant(take square: List<List<Integer>>) -> Integer { eliminate(edit
 pub fn solve(square: [List<Integer>], sums: [Integer]) -> Solution {
   var rows = List.filled_by(square.size, at => square[at] + [sums[at]])
   last_pivot = eliminate(edit rows)
-  substitute(rows, Integer.from_int(1))
-    else substitute(rows, last_pivot)
-    else panic("the determinant is a denominator of every unknown")
-}
-
-// Works up through triangular rows that each end with their sum. Returns none if an unknown can't
-// be put over this denominator.
-fn substitute(rows: [List<Integer>], denominator: Integer) -> Solution? {
-  size = rows.size
-  var numerators = List.filled(size, Integer.from_int(0))
-  for at, row in reverse rows {
-    var rest = row[size].mul(denominator)
-    for column in at + 1..size {
-      if not row[column].is_zero() { rest = rest.sub(row[column].mul(numerators[column])) }
-    }
-
-    numerators[at] = try whole_quotient(rest, row[at])
+  if substitute(rows) is some(numerators) {
+    return Solution { numerators, denominator: Integer.from_int(1) }
   }
 
-  Solution { numerators, denominator }
+  for edit row in rows { row[square.size] = row[square.size].mul(last_pivot) }
+  numerators = substitute(rows) else panic("the determinant is a denominator of every unknown")
+  Solution { numerators, denominator: last_pivot }
+}
+
+// Works up through triangular rows that each end with their sum. Returns none if an unknown isn't
+// whole.
+fn substitute(rows: [List<Integer>]) -> List<Integer>? {
+  size = rows.size
+  var unknowns = List.filled(size, Integer.from_int(0))
+  for at, row in reverse rows {
+    var rest = copy row[size]
+    for column in at + 1..size {
+      if not row[column].is_zero() { rest = rest.sub(row[column].mul(unknowns[column])) }
+    }
+
+    unknowns[at] = try whole_quotient(rest, row[at])
+  }
+
+  unknowns
 }
 
 // Makes the rows triangular, and returns the determinant. What's left below the diagonal means
