@@ -8,6 +8,23 @@ import /src/samples
 
 with scenarios
 
+test "interests gives the example's figures and warning, as README.md shows them" {
+  expect run_on(samples.example(), "interests r --parent MT --on 2024-01-01")
+    == warns(
+      lines: """
+        company,name,status,controlled,votes,direct,interest,minority,rows,note
+        MS,Marlowe Shipping,wholly owned,yes,100.0000,100.0000,100.0000,0.0000,2,
+        KM,Kestrel Metals,subsidiary,yes,52.0000,30.0000,52.0000,48.0000,3 5,
+        AL,Alder Logistics,associate,no,40.0000,40.0000,40.0000,,6,
+        BW,Birch Warehousing,associate,no,40.0000,40.0000,40.0000,,8,
+        HF,Harbour Foods,subsidiary,yes,70.0000,0.0000,1.3725,98.6275,10,
+        """,
+      warnings: """
+        Warning: holdings.csv row 11: Old Fleet (OF) was dissolved on 2023-06-30, but still holds shares in Harbour Foods (HF).
+        """,
+    )
+}
+
 test "interests looks through members, but not through an associate" {
   files = samples.files(
     companies: """
