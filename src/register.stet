@@ -94,7 +94,7 @@ pub spec fn Holding.is_same_on(self, day: Day, other: Day) -> Bool {
     and @agreement_on(day) == @agreement_on(other)
 }
 
-// Whether the same rows stand on both days, with the same voters.
+// Whether the same rows and agreements stand on both days.
 pub spec fn ShareClass.is_same_on(self, day: Day, other: Day) -> Bool {
   @issues.all(issue => issue.period.covers(day) == issue.period.covers(other))
     and @holdings.all(holding => holding.is_same_on(day, other))
